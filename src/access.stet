@@ -1,0 +1,42 @@
+// Who is calling, and which rows they may reach. A statement takes each table from one of these
+// functions, so a handler can't forget the rule.
+
+import json { Json }
+import keys
+import sql { Everyone, Row, Writable }
+import server/auth
+import server/http { Staff }
+import server/row_ids { Id }
+import server/tables
+
+// ## Callers
+
+// In order of rank, since the library knows a role by its number.
+pub type Role = administrator | agent
+pub Role is Json
+pub Role is Row
+
+// The account of the agent whose token is the setting ADMIN_TOKEN.
+const first_agent_id = 1
+
+pub fn sign_in(request: http.SignInRequest, admin_token: keys.Key) -> auth.SignIn<Text> {
+  proof = auth.verify_key("ADMIN_TOKEN", request.bearer(), admin_token) catch e {
+    return auth.key_unavailable(e)
+  }
+
+  auth.by_proof_lookup(proof, _ => :found("{first_agent_id}", Int(Role.agent)))
+}
+
+// ## Tables
+
+pub type Companies {}
+Companies is tables.Shared { name = "company" }
+
+pub Companies is row_ids.Table {
+  Key = Int
+  fn column() -> row_ids.Column { Companies.whole().ids_in("id") }
+}
+
+pub type CompanyId = Id<Companies>
+
+pub fn companies(_: Staff<Text>) -> Writable<Companies, Everyone> { Companies.rows() }

@@ -1,0 +1,24 @@
+// The vendor's customers.
+import json { Json }
+import sql { Row }
+import server/db { Tx }
+import server/http { Created, Staff }
+import server/row
+import server/verbs { Verbs }
+import ./access { CompanyId }
+import ./fields { Name }
+
+pub fn add_routes(edit router: http.Router<Text>) { router.change("POST /companies", add_company) }
+
+data Company is Json, Row { id: CompanyId, name: Text }
+data NewCompany is Json { name: Name }
+
+fn add_company(agent: Staff<Text>, edit tx: Tx, new: NewCompany) -> Created<Company> {
+  Created(
+    row.required(
+      tx.execute_one<Company>(
+        "insert into {access.companies(agent)} (name) values ({new.name}) returning *"
+      )
+    )
+  )
+}

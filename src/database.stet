@@ -1,0 +1,20 @@
+// The tables, and the rules that Postgres checks before each commit, whichever route made the
+// change.
+import server/db
+import server/idempotency_sql
+
+pub type Migrations {}
+
+// At startup the server runs any of these that it hasn't run before. To change a table, add a step
+// at the end, and never edit one that has run.
+pub Migrations is db.Schema {
+  steps = [
+    // Another app has another id, so neither starts on the other's database.
+    db.app_id("6d8cef3b0ef63e70"),
+    idempotency_sql.create_table,
+    db.step(
+      "create_company",
+      "create table company (id bigserial primary key, name text not null)",
+    ),
+  ]
+}

@@ -1,0 +1,4 @@
+// Inputs that several routes share.
+
+pub type Name = Text
+  where it.char_count() <= 200 and not it.is_blank(), "must have 1 to 200 characters"

@@ -1,0 +1,28 @@
+// Helpers for the scenes, which run the real server beside an empty database, on a simulated
+// network and clock. The clock starts on 2027-03-01.
+import json
+import keys { FakeKeys }
+import server/db { Schema }
+import server/scenarios { TestClient, as_user }
+import server/test_db
+import ../database
+import ../main
+
+const admin_token: Str = "the first agent's token for tests"
+
+// The test database accepts any client, so its password is empty.
+pub fn fake_keys() -> FakeKeys {
+  FakeKeys.with_keys([("DATABASE_URL", "".bytes), ("ADMIN_TOKEN", admin_token.bytes)])
+}
+
+pub fn with_server(scene: fn()) { test_db.run(main.main, database.Migrations.steps, scene) }
+
+pub fn with_token(name: Str, token: Str) -> TestClient {
+  as_user(name).with_header("authorization", "Bearer {token}")
+}
+
+pub fn agent() -> TestClient { with_token("agent", admin_token) }
+
+pub fn add_company(name: Str) -> Int {
+  agent().post("/companies", json.object().put("name", name).finish()).int_at("id")
+}

@@ -3,7 +3,7 @@
 
 import json { Json }
 import keys
-import sql { Everyone, Row, Writable }
+import sql { Everyone, Row, Rows, Writable }
 import server/auth
 import server/http { Staff }
 import server/row_ids { Id }
@@ -15,6 +15,8 @@ import server/tables
 pub type Role = administrator | agent
 pub Role is Json
 pub Role is Row
+
+pub type Agent = Staff<Text>
 
 // The account of the agent whose token is the setting ADMIN_TOKEN.
 const first_agent_id = 1
@@ -39,4 +41,10 @@ pub Companies is row_ids.Table {
 
 pub type CompanyId = Id<Companies>
 
-pub fn companies(_: Staff<Text>) -> Writable<Companies, Everyone> { Companies.rows() }
+pub fn companies(_: Agent) -> Writable<Companies, Everyone> { Companies.rows() }
+
+pub type PublicDomains {}
+PublicDomains is tables.Shared { name = "public_domain" }
+
+pub fn public_domains() -> Rows<PublicDomains> { PublicDomains.rows().read_only() }
+pub fn public_domains_for(_: Agent) -> Writable<PublicDomains, Everyone> { PublicDomains.rows() }

@@ -2,10 +2,10 @@
 import json { Json }
 import sql { Row }
 import server/db { Tx }
-import server/http { Created, Staff }
+import server/http { Created }
 import server/row
 import server/verbs { Verbs }
-import ./access { CompanyId }
+import ./access { Agent, CompanyId }
 import ./fields { Name }
 
 pub fn add_routes(edit router: http.Router<Text>) { router.change("POST /companies", add_company) }
@@ -13,7 +13,7 @@ pub fn add_routes(edit router: http.Router<Text>) { router.change("POST /compani
 data Company is Json, Row { id: CompanyId, name: Text }
 data NewCompany is Json { name: Name }
 
-fn add_company(agent: Staff<Text>, edit tx: Tx, new: NewCompany) -> Created<Company> {
+fn add_company(agent: Agent, edit tx: Tx, new: NewCompany) -> Created<Company> {
   Created(
     row.required(
       tx.execute_one<Company>(

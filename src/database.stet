@@ -1,6 +1,7 @@
 // The tables, and the rules that Postgres checks before each commit, whichever route made the
 // change.
 import server/db
+import server/db_rules
 import server/idempotency_sql
 
 pub type Migrations {}
@@ -15,6 +16,38 @@ pub Migrations is db.Schema {
     db.step(
       "create_company",
       "create table company (id bigserial primary key, name text not null)",
+    ),
+    db.step(
+      "create_public_domain",
+      """
+        create table public_domain (
+          name text primary key,
+          is_built_in boolean not null default false);
+        insert into public_domain (is_built_in, name) select true, unnest(array[
+          '126.com', '163.com', 'aim.com', 'aol.com', 'att.net', 'bellsouth.net', 'bigpond.com',
+          'bluewin.ch', 'bol.com.br', 'btinternet.com', 'charter.net', 'comcast.net', 'cox.net',
+          'daum.net', 'duck.com', 'earthlink.net', 'fastmail.com', 'fastmail.fm', 'foxmail.com',
+          'free.fr', 'freenet.de', 'gmail.com', 'gmx.at', 'gmx.ch', 'gmx.com', 'gmx.de', 'gmx.net',
+          'googlemail.com', 'guerrillamail.com', 'hanmail.net', 'hey.com', 'hotmail.ca',
+          'hotmail.co.uk', 'hotmail.com', 'hotmail.de', 'hotmail.es', 'hotmail.fr', 'hotmail.it',
+          'hushmail.com', 'icloud.com', 'inbox.ru', 'interia.pl', 'laposte.net', 'libero.it',
+          'list.ru', 'live.ca', 'live.co.uk', 'live.com', 'live.de', 'live.fr', 'mac.com',
+          'mail.com', 'mail.ru', 'mailbox.org', 'mailinator.com', 'me.com', 'msn.com', 'naver.com',
+          'onet.pl', 'orange.fr', 'outlook.com', 'outlook.de', 'outlook.es', 'outlook.fr', 'pm.me',
+          'posteo.de', 'proton.me', 'protonmail.ch', 'protonmail.com', 'qq.com', 'rambler.ru',
+          'rediffmail.com', 'rocketmail.com', 'sbcglobal.net', 'seznam.cz', 'sfr.fr', 'sina.com',
+          'sohu.com', 't-online.de', 'tuta.com', 'tuta.io', 'tutanota.com', 'ukr.net', 'uol.com.br',
+          'verizon.net', 'wanadoo.fr', 'web.de', 'wp.pl', 'ya.ru', 'yahoo.ca', 'yahoo.co.in',
+          'yahoo.co.jp', 'yahoo.co.uk', 'yahoo.com', 'yahoo.com.au', 'yahoo.com.br', 'yahoo.de',
+          'yahoo.es', 'yahoo.fr', 'yahoo.it', 'yandex.com', 'yandex.ru', 'yeah.net', 'ymail.com',
+          'yopmail.com', 'zoho.com', 'zohomail.com'])
+        """,
+    ),
+    db_rules.on_delete(
+      "built_in_domain_stays_public",
+      "public_domain",
+      "not old.is_built_in",
+      message: "That domain is always public.",
     ),
   ]
 }

@@ -13,9 +13,11 @@ import server/http
 import ./access { Role }
 import ./companies
 import ./database
+import ./public_domains
 
 fn add_routes(edit router: http.Router<Text>) {
   companies.add_routes(edit router)
+  public_domains.add_routes(edit router)
   router.health("/healthz", () => true)
 }
 

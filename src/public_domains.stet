@@ -1,0 +1,79 @@
+// Domains where anyone can get an address. No company may have one, or a name above or below one.
+import error
+import json { Json }
+import sql { Row }
+import server/db { Page, Tx }
+import server/http
+import server/verbs { Verbs }
+import ./access { Agent }
+import ./fields { Paging }
+import ./names { Domain, is_within }
+
+pub fn add_routes(edit router: http.Router<Text>) {
+  router.query("GET /public-domains", list_public_domains)
+  router.change("PUT /public-domains/:domain", add_public_domain)
+  router.change("DELETE /public-domains/:domain", remove_public_domain)
+}
+
+// ## The rule
+
+pub fn check_claimable(edit tx: Tx, domain: Domain) {
+  if is_registry(domain)
+      or is_public(domain, tx.all<Domain>("select name from {access.public_domains()}")) {
+    fail error.new(
+      422,
+      "The public has addresses at that domain, so no company can have it.",
+      code: "public_domain",
+    )
+  }
+}
+
+// Whether a company that had `domain` could get people who have a public address.
+fn is_public(domain: Domain, listed: [Domain]) -> Bool {
+  claim result == any public in listed {
+    is_within(domain.name, public.name) or is_within(public.name, domain.name)
+  }
+
+  // A domain that passes covers no address at a listed domain, or below one.
+  claim every address: Domain {
+    if not result and is_within(address.name, domain.name) {
+      every public in listed { not is_within(address.name, public.name) }
+    }
+  }
+
+  listed.any(public => public.covers(domain) or domain.covers(public))
+}
+
+// Unrelated companies register names below these. Such a name can be claimed, but not the suffix.
+const registries: Str = """
+  ac.uk co.uk gov.uk ltd.uk me.uk net.uk org.uk plc.uk sch.uk com.au edu.au gov.au net.au org.au
+  ac.nz co.nz govt.nz net.nz org.nz ac.jp co.jp go.jp ne.jp or.jp ac.kr co.kr go.kr or.kr
+  com.cn edu.cn gov.cn net.cn org.cn com.hk com.tw com.sg com.my com.ph com.vn co.id co.th
+  ac.in co.in gov.in net.in org.in com.pk ac.il co.il com.tr com.sa com.eg com.ng co.ke ac.za co.za
+  org.za com.br gov.br net.br org.br com.ar com.co com.mx gob.mx com.pe com.pl com.ua co.at
+  """
+
+fn is_registry(domain: Domain) -> Bool { registries.words().has(domain.name) }
+
+// ## The list
+
+data PublicDomain is Json, Row { name: Domain, is_built_in: Bool }
+
+fn list_public_domains(_: Agent, edit tx: Tx, paging: Paging) -> Page<PublicDomain> {
+  tx.page<PublicDomain>(access.public_domains(), "name", paging.page())
+}
+
+fn add_public_domain(agent: Agent, edit tx: Tx, domain: Domain) {
+  if is_registry(domain) {
+    fail error.new(422, "That would shut out every company below it.", code: "registry")
+  }
+
+  tx.execute("""
+    insert into {access.public_domains_for(agent)} (name) values ({domain}) on conflict do nothing
+    """)
+}
+
+// The database refuses to delete one that's built in.
+fn remove_public_domain(agent: Agent, edit tx: Tx, domain: Domain) {
+  tx.must_change("delete from {access.public_domains_for(agent)} where name = {domain}")
+}

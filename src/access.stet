@@ -48,3 +48,20 @@ PublicDomains is tables.Shared { name = "public_domain" }
 
 pub fn public_domains() -> Rows<PublicDomains> { PublicDomains.rows().read_only() }
 pub fn public_domains_for(_: Agent) -> Writable<PublicDomains, Everyone> { PublicDomains.rows() }
+
+pub type Domains {}
+Domains is tables.Shared { name = "domain" }
+
+pub fn domains(_: Agent) -> Writable<Domains, Everyone> { Domains.rows() }
+
+pub type Claims {}
+Claims is tables.Shared { name = "claim" }
+
+pub Claims is row_ids.Table {
+  Key = Int
+  fn column() -> row_ids.Column { Claims.whole().ids_in("id") }
+}
+
+pub type ClaimId = Id<Claims>
+
+pub fn claims(_: Agent) -> Writable<Claims, Everyone> { Claims.rows() }

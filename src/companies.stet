@@ -1,4 +1,5 @@
 // The vendor's customers.
+import error
 import json { Json }
 import sql { Row }
 import server/db { Tx }
@@ -10,7 +11,7 @@ import ./fields { Name }
 
 pub fn add_routes(edit router: http.Router<Text>) { router.change("POST /companies", add_company) }
 
-data Company is Json, Row { id: CompanyId, name: Text }
+pub data Company is Json, Row { id: CompanyId, name: Text }
 data NewCompany is Json { name: Name }
 
 fn add_company(agent: Agent, edit tx: Tx, new: NewCompany) -> Created<Company> {
@@ -21,4 +22,9 @@ fn add_company(agent: Agent, edit tx: Tx, new: NewCompany) -> Created<Company> {
       )
     )
   )
+}
+
+// Fails with 404 if there's no such company.
+pub fn find(agent: Agent, edit tx: Tx, id: CompanyId) -> Company {
+  error.found(tx.find<Company>(access.companies(agent), id))
 }

@@ -49,5 +49,44 @@ pub Migrations is db.Schema {
       "not old.is_built_in",
       message: "That domain is always public.",
     ),
+    db.step(
+      "create_domain",
+      """
+        create table domain (
+          name text primary key,
+          company_id bigint not null references company,
+          verified_at timestamptz not null);
+        create index domain_by_company on domain (company_id, name);
+        create table claim (
+          id bigserial primary key,
+          company_id bigint not null references company,
+          domain text not null,
+          status text not null default 'pending'
+            check (status in ('pending', 'verified', 'rejected')),
+          claimed_at timestamptz not null default now());
+        create unique index claimed_once on claim (company_id, domain) where status = 'pending';
+        create index claim_by_company on claim (company_id, id);
+        create index claim_by_status on claim (status, id)
+        """,
+    ),
+    db_rules.on_insert(
+      "verified_domain_is_not_public",
+      "domain",
+      """
+        not exists (select 1 from public_domain
+          where '.' || new.name like '%.' || name or name like '%.' || new.name)
+        """,
+    ),
+    db_rules.on_insert(
+      "public_domain_is_not_verified",
+      "public_domain",
+      """
+        not exists (select 1 from domain
+          where '.' || new.name like '%.' || name or name like '%.' || new.name)
+        """,
+      message: "A company has verified that domain, or one above or below it.",
+    ),
+    db_rules.on_update("domain_keeps_its_name", "domain", "new.name = old.name"),
+    db_rules.on_update("public_domain_is_fixed", "public_domain", "false"),
   ]
 }

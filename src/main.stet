@@ -13,11 +13,15 @@ import server/http
 import ./access { Role }
 import ./companies
 import ./database
+import ./domains
+import ./claims
 import ./public_domains
 
 fn add_routes(edit router: http.Router<Text>) {
   companies.add_routes(edit router)
   public_domains.add_routes(edit router)
+  claims.add_routes(edit router)
+  domains.add_routes(edit router)
   router.health("/healthz", () => true)
 }
 

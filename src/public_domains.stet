@@ -63,6 +63,7 @@ fn list_public_domains(_: Agent, edit tx: Tx, paging: Paging) -> Page<PublicDoma
   tx.page<PublicDomain>(access.public_domains(), "name", paging.page())
 }
 
+// The database refuses one that overlaps a verified domain.
 fn add_public_domain(agent: Agent, edit tx: Tx, domain: Domain) {
   if is_registry(domain) {
     fail error.new(422, "That would shut out every company below it.", code: "registry")

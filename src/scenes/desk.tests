@@ -3,7 +3,7 @@
 import json
 import keys { FakeKeys }
 import server/db { Schema }
-import server/scenarios { TestClient, as_user }
+import server/scenarios { Reply, TestClient, as_user }
 import server/test_db
 import ../database
 import ../main
@@ -25,4 +25,17 @@ pub fn agent() -> TestClient { with_token("agent", admin_token) }
 
 pub fn add_company(name: Str) -> Int {
   agent().post("/companies", json.object().put("name", name).finish()).int_at("id")
+}
+
+// Returns a refusal's status and code, as in "409 decided".
+pub fn refusal(reply: Reply) -> Text { "{reply.status()} {reply.text_at("code")}" }
+
+pub fn file_claim(client: TestClient, company: Int, domain: Str) -> Reply {
+  client.post("/companies/{company}/claims", json.object().put("domain", domain).finish())
+}
+
+pub fn verify(claim_id: Int) -> Reply { agent().post("/claims/{claim_id}/verify", "") }
+
+pub fn give_domain(company: Int, domain: Str) {
+  expect verify(file_claim(agent(), company, domain).int_at("id")).status() == 200
 }

@@ -1,0 +1,52 @@
+// The verified domains, each of which belongs to one company.
+import json { Json }
+import sql { Row }
+import server/db { Page, Tx }
+import server/http
+import server/verbs { Verbs }
+import ./access { Agent, CompanyId }
+import ./fields { OfCompany, Paging }
+import ./membership { Verified }
+import ./names { Domain }
+import ./public_domains
+
+pub fn add_routes(edit router: http.Router<Text>) { router.query("GET /domains", list_domains) }
+
+data VerifiedDomain is Json, Row { name: Domain, company_id: CompanyId, verified_at: Moment }
+
+fn list_domains(
+  agent: Agent,
+  edit tx: Tx,
+  filter: OfCompany,
+  paging: Paging,
+) -> Page<VerifiedDomain> {
+  var rows = access.domains(agent)
+  if filter.company_id is some(id) { rows = rows.where("company_id = {id}") }
+  tx.page<VerifiedDomain>(rows, "name", paging.page())
+}
+
+// Returns every verified domain that covers one of `domains`.
+pub fn verified_over(agent: Agent, edit tx: Tx, domains: [Domain]) -> Verified {
+  wanted = Set.of(domains.flat_map(domain => domain.enclosing())).keys()
+  found = tx.all<VerifiedDomain>("select * from {access.domains(agent)} where name = any({wanted})")
+  Map.of(found, domain => (copy domain.name.name, domain.company_id))
+}
+
+// Returns the company that an address at `domain` belongs to.
+pub fn holder(agent: Agent, edit tx: Tx, domain: Domain) -> CompanyId? {
+  membership.company_of(verified_over(agent, edit tx, [domain]), domain)
+}
+
+// Makes `domain` the company's, and settles its claim on it, if it has one.
+pub fn assign(agent: Agent, edit tx: Tx, domain: Domain, company_id: CompanyId) {
+  public_domains.check_claimable(edit tx, domain)
+  tx.execute("""
+    insert into {access.domains(agent)} (name, company_id, verified_at)
+    values ({domain}, {company_id}, now())
+    on conflict (name) do update set company_id = excluded.company_id, verified_at = now()
+    """)
+  tx.execute("""
+    update {access.claims(agent)} set status = 'verified'
+    where company_id = {company_id} and domain = {domain} and status = 'pending'
+    """)
+}

@@ -65,3 +65,20 @@ pub Claims is row_ids.Table {
 pub type ClaimId = Id<Claims>
 
 pub fn claims(_: Agent) -> Writable<Claims, Everyone> { Claims.rows() }
+
+pub type People {}
+People is tables.Shared { name = "person" }
+
+pub People is row_ids.Table {
+  Key = Int
+  fn column() -> row_ids.Column { People.whole().ids_in("id") }
+}
+
+pub type PersonId = Id<People>
+
+pub fn people(_: Agent) -> Writable<People, Everyone> { People.rows() }
+
+pub type PersonDomains {}
+PersonDomains is tables.Shared { name = "person_domain" }
+
+pub fn person_domains(_: Agent) -> Writable<PersonDomains, Everyone> { PersonDomains.rows() }

@@ -11,6 +11,7 @@ import ./companies
 import ./domains
 import ./fields { OfCompany, Paging }
 import ./names { Domain }
+import ./people
 import ./public_domains
 
 pub fn add_routes(edit router: http.Router<Text>) {
@@ -103,7 +104,9 @@ fn verify(agent: Agent, edit tx: Tx, id: ClaimId) -> Claim {
     )
   }
 
+  joining = people.rehoming(agent, edit tx, pending.domain, pending.company_id).people
   domains.assign(agent, edit tx, pending.domain, pending.company_id)
+  people.rehome(agent, edit tx, joining.map(person => person.id), pending.company_id)
   Claim { ..pending, status: :verified }
 }
 

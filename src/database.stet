@@ -88,5 +88,35 @@ pub Migrations is db.Schema {
     ),
     db_rules.on_update("domain_keeps_its_name", "domain", "new.name = old.name"),
     db_rules.on_update("public_domain_is_fixed", "public_domain", "false"),
+    // person_domain has a row for the domain of a person's address, and for each one above it.
+    db.step(
+      "create_person",
+      """
+        create table person (
+          id bigserial primary key,
+          email text not null unique,
+          name text not null,
+          company_id bigint references company,
+          is_placed_by_hand boolean not null default false,
+          check (company_id is not null or not is_placed_by_hand),
+          unique (company_id, id));
+        create table person_domain (
+          person_id bigint not null references person,
+          domain text not null,
+          primary key (person_id, domain));
+        create index person_by_domain on person_domain (domain, person_id)
+        """,
+    ),
+    db_rules.always(
+      "most_specific_domain_decides",
+      "person",
+      """
+        is_placed_by_hand or company_id is not distinct from (
+          select domain.company_id
+          from person_domain join domain on domain.name = person_domain.domain
+          where person_domain.person_id = person.id
+          order by length(domain.name) desc limit 1)
+        """,
+    ),
   ]
 }

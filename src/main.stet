@@ -13,6 +13,7 @@ import server/http
 import ./access { Role }
 import ./companies
 import ./database
+import ./people
 import ./domains
 import ./claims
 import ./public_domains
@@ -22,6 +23,7 @@ fn add_routes(edit router: http.Router<Text>) {
   public_domains.add_routes(edit router)
   claims.add_routes(edit router)
   domains.add_routes(edit router)
+  people.add_routes(edit router)
   router.health("/healthz", () => true)
 }
 

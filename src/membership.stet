@@ -1,6 +1,8 @@
 // Which company a person belongs to.
-import ./access { CompanyId }
-import ./names { Domain, is_within }
+import json { Json }
+import sql { Row }
+import ./access { CompanyId, PersonId }
+import ./names { Domain, Email, is_within }
 
 // The company of each verified domain, by the domain's name.
 pub type Verified = Map<Text, CompanyId>
@@ -30,4 +32,67 @@ pub fn company_of(verified: Verified, domain: Domain, placement: CompanyId? = no
   }
 
   placement else verified.get(try deciding_domain(verified, domain))
+}
+
+pub data Person {
+  id: PersonId,
+  email: Email,
+  name: Text,
+  company_id: CompanyId?,
+  is_placed_by_hand: Bool,
+}
+
+pub Person is Json { writes_null = true }
+pub Person is Row
+
+// Returns `verified` as it would be if `domain` were `holder`'s, or nobody's.
+fn with_holder(take verified: Verified, domain: Domain, holder: CompanyId?) -> Verified {
+  claim result.get(domain.name) == holder
+  claim every other: Text {
+    if other != domain.name { result.get(other) == (old verified).get(other) }
+  }
+
+  if holder is some(company) {
+    verified[domain.name] = company
+  } else {
+    _ = verified.swap_remove(domain.name)
+  }
+
+  verified
+}
+
+// When one domain changes hands, all who change company go to the same one.
+pub data Rehoming { destination: CompanyId?, people: List<Person> }
+
+// Returns which of `people` change company if `domain` becomes `holder`'s, or nobody's.
+pub fn rehoming(
+  verified: Verified,
+  domain: Domain,
+  holder: CompanyId?,
+  people: [Person],
+) -> Rehoming {
+  claim if holder is not none { result.destination == holder }
+  claim every person in result.people {
+    people.has(person) and not person.is_placed_by_hand and person.company_id != result.destination
+  }
+
+  // Whoever was in the right company still is.
+  claim every person in people {
+    if not person.is_placed_by_hand
+        and person.company_id == company_of(verified, person.email.domain) {
+      company_of(with_holder(verified, domain, holder), person.email.domain)
+        == if result.people.has(person) { result.destination } else { person.company_id }
+    }
+  }
+
+  after = with_holder(verified, domain, holder)
+  destination = company_of(after, domain)
+  Rehoming {
+    destination,
+    people: people.filter(person => {
+      not person.is_placed_by_hand
+        and person.company_id != destination
+        and company_of(after, person.email.domain) == destination
+    }),
+  }
 }

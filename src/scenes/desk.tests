@@ -39,3 +39,17 @@ pub fn verify(claim_id: Int) -> Reply { agent().post("/claims/{claim_id}/verify"
 pub fn give_domain(company: Int, domain: Str) {
   expect verify(file_claim(agent(), company, domain).int_at("id")).status() == 200
 }
+
+pub fn add_person(email: Str) -> Int {
+  agent()
+    .post("/people", json.object().put("email", email).put("name", email).finish())
+    .int_at("id")
+}
+
+pub fn place(person: Int, company: Int) -> Reply {
+  agent().put("/people/{person}/placement", json.object().put("company_id", company).finish())
+}
+
+pub fn company_of(person: Int) -> Int? {
+  agent().get("/people/{person}").json_at("company_id").to_int()
+}

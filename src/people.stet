@@ -1,0 +1,98 @@
+// The directory's people. Each one's company is stored, and changes in the same transaction as
+// whatever decides it.
+import error
+import json { Json }
+import sql { Rows }
+import server/db { Page, Tx }
+import server/http { Created }
+import server/verbs { Verbs }
+import ./access { Agent, CompanyId, PersonId }
+import ./companies
+import ./domains
+import ./fields { Name, OfCompany, Paging }
+import ./membership { Person, Rehoming }
+import ./names { Domain, Email }
+
+pub fn add_routes(edit router: http.Router<Text>) {
+  router.change("POST /people", add_person)
+  router.query("GET /people", list_people)
+  router.query("GET /people/:id", find)
+  router.change("PUT /people/:id/placement", place_by_hand)
+  router.change("DELETE /people/:id/placement", end_placement)
+}
+
+pub fn directory(agent: Agent) -> Rows<Person> { "select * from {access.people(agent)}" }
+
+// Fails with 404 if there's no such person.
+pub fn find(agent: Agent, edit tx: Tx, id: PersonId) -> Person {
+  error.found(tx.find<Person>(directory(agent), id))
+}
+
+fn list_people(agent: Agent, edit tx: Tx, filter: OfCompany, paging: Paging) -> Page<Person> {
+  var rows = directory(agent)
+  if filter.company_id is some(id) { rows = rows.where("company_id = {id}") }
+  tx.page<Person>(rows, "id", paging.page())
+}
+
+data NewPerson is Json { email: Email, name: Name }
+
+fn add_person(agent: Agent, edit tx: Tx, new: NewPerson) -> Created<Person> {
+  company_id = domains.holder(agent, edit tx, new.email.domain)
+  id = tx.execute_one<PersonId>("""
+    insert into {access.people(agent)} (email, name, company_id)
+    values ({new.email}, {new.name}, {company_id})
+    on conflict (email) do nothing returning id
+    """)
+    else fail error.conflict("Someone has that address.", code: "email_taken")
+
+  rows = new.email.domain.enclosing().map(domain => PersonDomain { person_id: id, domain })
+  _ = tx.insert_all(access.person_domains(agent), rows)
+  Created(find(agent, edit tx, id))
+}
+
+data PersonDomain is sql.Row { person_id: PersonId, domain: Text }
+
+// ## Changing company
+
+data Placement is Json { company_id: CompanyId }
+
+fn place_by_hand(agent: Agent, edit tx: Tx, id: PersonId, placement: Placement) -> Person {
+  person = find(agent, edit tx, id)
+  company = companies.find(agent, edit tx, placement.company_id)
+  set_placement(agent, edit tx, person, company.id)
+}
+
+fn end_placement(agent: Agent, edit tx: Tx, id: PersonId) -> Person {
+  set_placement(agent, edit tx, find(agent, edit tx, id), none)
+}
+
+fn set_placement(agent: Agent, edit tx: Tx, person: Person, placement: CompanyId?) -> Person {
+  verified = domains.verified_over(agent, edit tx, [person.email.domain])
+  company_id = membership.company_of(verified, person.email.domain, placement)
+  is_placed = placement is not none
+  people = access.people(agent)
+
+  if company_id != person.company_id { rehome(agent, edit tx, [person.id], company_id) }
+  tx.must_change("update {people} set is_placed_by_hand = {is_placed} where id = {person.id}")
+  find(agent, edit tx, person.id)
+}
+
+// Returns who would change company if `domain` were `holder`'s, or nobody's. It changes nothing.
+pub fn rehoming(agent: Agent, edit tx: Tx, domain: Domain, holder: CompanyId?) -> Rehoming {
+  below = tx.all<Person>("""
+    select * from {directory(agent)} person
+    where id in (select person_id from {access.person_domains(agent)} where domain = {domain})
+    order by id
+    """)
+  verified =
+    domains.verified_over(agent, edit tx, below.map(person => person.email.domain) + [domain])
+  membership.rehoming(verified, domain, holder, below)
+}
+
+// Every change of company comes through here.
+pub fn rehome(agent: Agent, edit tx: Tx, ids: [PersonId], company_id: CompanyId?) {
+  tx.execute("""
+    update {access.people(agent)} set company_id = {company_id}, is_placed_by_hand = false
+    where id = any({ids})
+    """)
+}

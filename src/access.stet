@@ -1,13 +1,16 @@
 // Who is calling, and which rows they may reach. A statement takes each table from one of these
 // functions, so a handler can't forget the rule.
 
+import error
 import json { Json }
 import keys
 import sql { Everyone, Row, Rows, Writable }
 import server/auth
-import server/http { Staff }
+import server/db { Tx }
+import server/http { SignedIn }
 import server/row_ids { Id }
 import server/tables
+import server/verbs
 
 // ## Callers
 
@@ -16,20 +19,74 @@ pub type Role = administrator | agent
 pub Role is Json
 pub Role is Row
 
-pub type Agent = Staff<Text>
+// A migration adds this account. Its token is the setting ADMIN_TOKEN.
+pub const first_agent = AccountId(1)
 
-// The account of the agent whose token is the setting ADMIN_TOKEN.
-const first_agent_id = 1
+data Login is Row { id: AccountId, role: Role, company_id: CompanyId? }
 
+// Every other token is stored, as its hash.
 pub fn sign_in(request: http.SignInRequest, admin_token: keys.Key) -> auth.SignIn<Text> {
   proof = auth.verify_key("ADMIN_TOKEN", request.bearer(), admin_token) catch e {
     return auth.key_unavailable(e)
   }
 
-  auth.by_proof_lookup(proof, _ => :found("{first_agent_id}", Int(Role.agent)))
+  if proof is not none {
+    return auth.by_proof_lookup(proof, _ => :found("{first_agent}", Int(Role.agent)))
+  }
+
+  auth.by_hash(request.bearer(), hash => {
+    login = Accounts.whole().find_by_token<Login>("token_hash", hash) else return :unknown
+    :found("{login.id}", Int(login.role))
+  })
+}
+
+type Reach = every_company | only(CompanyId)
+
+// An agent, who reaches every company's rows, or an administrator, who reaches their own company's.
+pub check User { reach: Reach }
+
+pub User is verbs.Caller<Text> {
+  checks = ["account"]
+  fn admit(take by: SignedIn<Text>, _given: (), edit tx: Tx) -> User { admit_user(by, edit tx) }
+}
+
+pub check Agent { pub readonly user: User }
+
+pub Agent is verbs.Caller<Text> {
+  checks = ["account", "agent"]
+  role = Int(Role.agent)
+
+  fn admit(take by: SignedIn<Text>, _given: (), edit tx: Tx) -> Agent {
+    user = admit_user(by, edit tx)
+    if user.reach is not :every_company { fail error.forbidden() }
+    Agent { user }
+  }
+}
+
+// The account is read again in the request's own transaction. Otherwise an administrator who was
+// signed in just before a move could read what their old company had just after it.
+fn admit_user(by: SignedIn<Text>, edit tx: Tx) -> User {
+  id = by.id.to_int() else panic("sign_in gives an account's number")
+  login = tx.find<Login>(Accounts.rows(), id) else fail error.new(401, code: "account_ended")
+  match login.role {
+    :agent => User { reach: :every_company }
+    :administrator => User {
+      reach: :only(login.company_id else panic("a constraint gives them a company")),
+    }
+  }
+}
+
+// Narrows a table that has a company_id to the user's rows.
+fn User.narrow<T: sql.Named>(self, take rows: Writable<T, Everyone>) -> Writable<T, Everyone> {
+  match @reach {
+    :every_company => rows
+    :only(company) => rows.restrict_to("company_id = {company}")
+  }
 }
 
 // ## Tables
+// A function that's named for a table gives an agent all of it. Those that end in `of` give a user
+// what they may reach.
 
 pub type Companies {}
 Companies is tables.Shared { name = "company" }
@@ -43,6 +100,13 @@ pub type CompanyId = Id<Companies>
 
 pub fn companies(_: Agent) -> Writable<Companies, Everyone> { Companies.rows() }
 
+pub fn companies_of(user: User) -> Rows<Companies> {
+  match user.reach {
+    :every_company => Companies.rows().read_only()
+    :only(company) => Companies.rows().where("id = {company}").read_only()
+  }
+}
+
 pub type PublicDomains {}
 PublicDomains is tables.Shared { name = "public_domain" }
 
@@ -53,6 +117,7 @@ pub type Domains {}
 Domains is tables.Shared { name = "domain" }
 
 pub fn domains(_: Agent) -> Writable<Domains, Everyone> { Domains.rows() }
+pub fn domains_of(user: User) -> Rows<Domains> { user.narrow(Domains.rows()).read_only() }
 
 pub type Claims {}
 Claims is tables.Shared { name = "claim" }
@@ -65,6 +130,7 @@ pub Claims is row_ids.Table {
 pub type ClaimId = Id<Claims>
 
 pub fn claims(_: Agent) -> Writable<Claims, Everyone> { Claims.rows() }
+pub fn claims_of(user: User) -> Writable<Claims, Everyone> { user.narrow(Claims.rows()) }
 
 pub type People {}
 People is tables.Shared { name = "person" }
@@ -77,8 +143,21 @@ pub People is row_ids.Table {
 pub type PersonId = Id<People>
 
 pub fn people(_: Agent) -> Writable<People, Everyone> { People.rows() }
+pub fn people_of(user: User) -> Rows<People> { user.narrow(People.rows()).read_only() }
 
 pub type PersonDomains {}
 PersonDomains is tables.Shared { name = "person_domain" }
 
 pub fn person_domains(_: Agent) -> Writable<PersonDomains, Everyone> { PersonDomains.rows() }
+
+pub type Accounts {}
+Accounts is tables.Shared { name = "account" }
+
+pub Accounts is row_ids.Table {
+  Key = Int
+  fn column() -> row_ids.Column { Accounts.whole().ids_in("id") }
+}
+
+pub type AccountId = Id<Accounts>
+
+pub fn accounts(_: Agent) -> Writable<Accounts, Everyone> { Accounts.rows() }

@@ -6,7 +6,7 @@ import server/db { Page, Tx }
 import server/http { Created }
 import server/row
 import server/verbs { Verbs }
-import ./access { Agent, ClaimId, CompanyId }
+import ./access { Agent, ClaimId, CompanyId, User }
 import ./companies
 import ./domains
 import ./fields { OfCompany, Paging }
@@ -41,18 +41,18 @@ data NewClaim is Json { domain: Domain }
 
 // The reply is the same whether or not another company has the domain or has claimed it, so that
 // nobody can find out who the vendor's customers are.
-fn add_claim(agent: Agent, edit tx: Tx, company_id: CompanyId, new: NewClaim) -> Created<Claim> {
-  _ = companies.find(agent, edit tx, company_id)
+fn add_claim(user: User, edit tx: Tx, company_id: CompanyId, new: NewClaim) -> Created<Claim> {
+  _ = companies.find(user, edit tx, company_id)
   public_domains.check_claimable(edit tx, new.domain)
 
   owned = tx.one<Domain>("""
-    select name from {access.domains(agent)} where name = {new.domain} and company_id = {company_id}
+    select name from {access.domains_of(user)} where name = {new.domain} and company_id = {company_id}
     """)
   if owned is not none {
     fail error.conflict("The company has that domain.", code: "already_verified")
   }
 
-  claims = access.claims(agent)
+  claims = access.claims_of(user)
   pending = row.required(
     tx.one<Int>(
       "select count(*) from {claims} where company_id = {company_id} and status = 'pending'"
@@ -73,15 +73,15 @@ fn add_claim(agent: Agent, edit tx: Tx, company_id: CompanyId, new: NewClaim) ->
 
 data Filter is http.Query { company_id: CompanyId? = none, status: Status? = none }
 
-fn list_claims(agent: Agent, edit tx: Tx, filter: Filter, paging: Paging) -> Page<Claim> {
-  var rows = access.claims(agent)
+fn list_claims(user: User, edit tx: Tx, filter: Filter, paging: Paging) -> Page<Claim> {
+  var rows = access.claims_of(user)
   if filter.company_id is some(id) { rows = rows.where("company_id = {id}") }
   if filter.status is some(status) { rows = rows.where("status = {status}") }
   tx.page<Claim>(rows, "id", paging.page())
 }
 
-fn find_pending(agent: Agent, edit tx: Tx, id: ClaimId) -> Claim {
-  found = error.found(tx.find<Claim>(access.claims(agent), id))
+fn find_pending(user: User, edit tx: Tx, id: ClaimId) -> Claim {
+  found = error.found(tx.find<Claim>(access.claims_of(user), id))
   if found.status != :pending {
     fail error.conflict("That claim has been decided.", code: "decided")
   }
@@ -89,13 +89,13 @@ fn find_pending(agent: Agent, edit tx: Tx, id: ClaimId) -> Claim {
   found
 }
 
-fn withdraw(agent: Agent, edit tx: Tx, id: ClaimId) {
-  tx.delete(access.claims(agent), find_pending(agent, edit tx, id))
+fn withdraw(user: User, edit tx: Tx, id: ClaimId) {
+  tx.delete(access.claims_of(user), find_pending(user, edit tx, id))
 }
 
 // Verifying never takes anyone from another company. That takes a move, which has a preview.
 fn verify(agent: Agent, edit tx: Tx, id: ClaimId) -> Claim {
-  pending = find_pending(agent, edit tx, id)
+  pending = find_pending(agent.user, edit tx, id)
   if domains.holder(agent, edit tx, pending.domain) is some(holder)
       and holder != pending.company_id {
     fail error.conflict(
@@ -111,7 +111,7 @@ fn verify(agent: Agent, edit tx: Tx, id: ClaimId) -> Claim {
 }
 
 fn reject(agent: Agent, edit tx: Tx, id: ClaimId) -> Claim {
-  pending = find_pending(agent, edit tx, id)
+  pending = find_pending(agent.user, edit tx, id)
   rejected = Claim { ..copy pending, status: :rejected }
   tx.save(access.claims(agent), pending, rejected)
   rejected

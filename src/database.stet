@@ -118,5 +118,22 @@ pub Migrations is db.Schema {
           order by length(domain.name) desc limit 1)
         """,
     ),
+    // The foreign key refuses to let an administrator change company while they have an account.
+    db.step(
+      "create_account",
+      """
+        create table account (
+          id bigserial primary key,
+          name text not null,
+          role text not null check (role in ('administrator', 'agent')),
+          company_id bigint,
+          person_id bigint unique,
+          token_hash bytea unique,
+          check ((role = 'agent') = (company_id is null)),
+          foreign key (company_id, person_id) references person (company_id, id) match full);
+        create index account_by_company on account (company_id, id);
+        insert into account (name, role) values ('admin', 'agent')
+        """,
+    ),
   ]
 }

@@ -4,7 +4,7 @@ import sql { Row }
 import server/db { Page, Tx }
 import server/http
 import server/verbs { Verbs }
-import ./access { Agent, CompanyId }
+import ./access { Agent, CompanyId, User }
 import ./fields { OfCompany, Paging }
 import ./membership { Verified }
 import ./names { Domain }
@@ -15,12 +15,12 @@ pub fn add_routes(edit router: http.Router<Text>) { router.query("GET /domains",
 data VerifiedDomain is Json, Row { name: Domain, company_id: CompanyId, verified_at: Moment }
 
 fn list_domains(
-  agent: Agent,
+  user: User,
   edit tx: Tx,
   filter: OfCompany,
   paging: Paging,
 ) -> Page<VerifiedDomain> {
-  var rows = access.domains(agent)
+  var rows = access.domains_of(user)
   if filter.company_id is some(id) { rows = rows.where("company_id = {id}") }
   tx.page<VerifiedDomain>(rows, "name", paging.page())
 }

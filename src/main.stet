@@ -10,9 +10,10 @@ import system
 import server/config
 import server/db { Db, Tx }
 import server/http
-import ./access { Role }
+import ./access
 import ./companies
 import ./database
+import ./accounts
 import ./people
 import ./domains
 import ./claims
@@ -24,6 +25,7 @@ fn add_routes(edit router: http.Router<Text>) {
   claims.add_routes(edit router)
   domains.add_routes(edit router)
   people.add_routes(edit router)
+  accounts.add_routes(edit router)
   router.health("/healthz", () => true)
 }
 
@@ -37,7 +39,7 @@ pub fn main() {
     fail config.invalid("ADMIN_TOKEN", "it's under 16 bytes, so it could be guessed")
   }
 
-  http_config = http.Config { max_body: 65_536, staff_role: Int(Role.agent) }
+  http_config = http.Config { max_body: 65_536 }
 
   // Check the settings first, since a migration can't be undone.
   http_config.validate(host)

@@ -6,7 +6,7 @@ import sql { Rows }
 import server/db { Page, Tx }
 import server/http { Created }
 import server/verbs { Verbs }
-import ./access { Agent, CompanyId, PersonId }
+import ./access { Agent, CompanyId, PersonId, User }
 import ./companies
 import ./domains
 import ./fields { Name, OfCompany, Paging }
@@ -21,15 +21,25 @@ pub fn add_routes(edit router: http.Router<Text>) {
   router.change("DELETE /people/:id/placement", end_placement)
 }
 
-pub fn directory(agent: Agent) -> Rows<Person> { "select * from {access.people(agent)}" }
+pub fn directory(user: User) -> Rows<Person> { "select * from {access.people_of(user)}" }
 
-// Fails with 404 if there's no such person.
-pub fn find(agent: Agent, edit tx: Tx, id: PersonId) -> Person {
-  error.found(tx.find<Person>(directory(agent), id))
+// Fails with 404 if there's no such person, or the user may not see them.
+pub fn find(user: User, edit tx: Tx, id: PersonId) -> Person {
+  error.found(tx.find<Person>(directory(user), id))
 }
 
-fn list_people(agent: Agent, edit tx: Tx, filter: OfCompany, paging: Paging) -> Page<Person> {
-  var rows = directory(agent)
+pub fn find_member(user: User, edit tx: Tx, company_id: CompanyId, id: PersonId) -> Person {
+  _ = companies.find(user, edit tx, company_id)
+  person = find(user, edit tx, id)
+  if person.company_id != company_id {
+    fail error.conflict("They aren't one of that company's people.", code: "not_a_member")
+  }
+
+  person
+}
+
+fn list_people(user: User, edit tx: Tx, filter: OfCompany, paging: Paging) -> Page<Person> {
+  var rows = directory(user)
   if filter.company_id is some(id) { rows = rows.where("company_id = {id}") }
   tx.page<Person>(rows, "id", paging.page())
 }
@@ -47,7 +57,7 @@ fn add_person(agent: Agent, edit tx: Tx, new: NewPerson) -> Created<Person> {
 
   rows = new.email.domain.enclosing().map(domain => PersonDomain { person_id: id, domain })
   _ = tx.insert_all(access.person_domains(agent), rows)
-  Created(find(agent, edit tx, id))
+  Created(find(agent.user, edit tx, id))
 }
 
 data PersonDomain is sql.Row { person_id: PersonId, domain: Text }
@@ -57,13 +67,13 @@ data PersonDomain is sql.Row { person_id: PersonId, domain: Text }
 data Placement is Json { company_id: CompanyId }
 
 fn place_by_hand(agent: Agent, edit tx: Tx, id: PersonId, placement: Placement) -> Person {
-  person = find(agent, edit tx, id)
-  company = companies.find(agent, edit tx, placement.company_id)
+  person = find(agent.user, edit tx, id)
+  company = companies.find(agent.user, edit tx, placement.company_id)
   set_placement(agent, edit tx, person, company.id)
 }
 
 fn end_placement(agent: Agent, edit tx: Tx, id: PersonId) -> Person {
-  set_placement(agent, edit tx, find(agent, edit tx, id), none)
+  set_placement(agent, edit tx, find(agent.user, edit tx, id), none)
 }
 
 fn set_placement(agent: Agent, edit tx: Tx, person: Person, placement: CompanyId?) -> Person {
@@ -74,13 +84,13 @@ fn set_placement(agent: Agent, edit tx: Tx, person: Person, placement: CompanyId
 
   if company_id != person.company_id { rehome(agent, edit tx, [person.id], company_id) }
   tx.must_change("update {people} set is_placed_by_hand = {is_placed} where id = {person.id}")
-  find(agent, edit tx, person.id)
+  find(agent.user, edit tx, person.id)
 }
 
 // Returns who would change company if `domain` were `holder`'s, or nobody's. It changes nothing.
 pub fn rehoming(agent: Agent, edit tx: Tx, domain: Domain, holder: CompanyId?) -> Rehoming {
   below = tx.all<Person>("""
-    select * from {directory(agent)} person
+    select * from {directory(agent.user)} person
     where id in (select person_id from {access.person_domains(agent)} where domain = {domain})
     order by id
     """)
@@ -89,8 +99,10 @@ pub fn rehoming(agent: Agent, edit tx: Tx, domain: Domain, holder: CompanyId?) -
   membership.rehoming(verified, domain, holder, below)
 }
 
-// Every change of company comes through here.
+// Every change of company comes through here. It ends what the people had at the company they
+// leave.
 pub fn rehome(agent: Agent, edit tx: Tx, ids: [PersonId], company_id: CompanyId?) {
+  tx.execute("delete from {access.accounts(agent)} where person_id = any({ids})")
   tx.execute("""
     update {access.people(agent)} set company_id = {company_id}, is_placed_by_hand = false
     where id = any({ids})

@@ -53,3 +53,19 @@ pub fn place(person: Int, company: Int) -> Reply {
 pub fn company_of(person: Int) -> Int? {
   agent().get("/people/{person}").json_at("company_id").to_int()
 }
+
+pub fn log_in(name: Str, account: Int) -> TestClient {
+  with_token(name, agent().post("/accounts/{account}/token", "").text_at("token"))
+}
+
+pub fn appoint(person: Int, company: Int) -> Reply {
+  agent()
+    .post("/companies/{company}/administrators", json.object().put("person_id", person).finish())
+}
+
+// Adds a consultant, who stays with the company whatever happens to its domains.
+pub fn add_administrator(name: Str, company: Int) -> TestClient {
+  person = add_person("{name}@gmail.com")
+  expect place(person, company).status() == 200
+  log_in(name, appoint(person, company).int_at("id"))
+}

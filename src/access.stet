@@ -161,3 +161,15 @@ pub Accounts is row_ids.Table {
 pub type AccountId = Id<Accounts>
 
 pub fn accounts(_: Agent) -> Writable<Accounts, Everyone> { Accounts.rows() }
+pub fn accounts_of(user: User) -> Rows<Accounts> { user.narrow(Accounts.rows()).read_only() }
+
+pub type Contracts {}
+Contracts is tables.Shared { name = "contract" }
+
+pub fn contracts(_: Agent) -> Writable<Contracts, Everyone> { Contracts.rows() }
+pub fn contracts_of(user: User) -> Rows<Contracts> { user.narrow(Contracts.rows()).read_only() }
+
+pub type Contacts {}
+Contacts is tables.Shared { name = "named_contact" }
+
+pub fn contacts_of(user: User) -> Writable<Contacts, Everyone> { user.narrow(Contacts.rows()) }

@@ -135,5 +135,28 @@ pub Migrations is db.Schema {
         insert into account (name, role) values ('admin', 'agent')
         """,
     ),
+    // The foreign keys keep each named contact under a contract, and in their own company.
+    db.step(
+      "create_contract",
+      """
+        create table contract (
+          company_id bigint primary key references company,
+          plan text not null,
+          allowance bigint not null check (allowance >= 0),
+          starts_on date not null,
+          ends_on date check (ends_on >= starts_on));
+        create table named_contact (
+          person_id bigint primary key,
+          company_id bigint not null references contract,
+          foreign key (company_id, person_id) references person (company_id, id));
+        create index contact_by_company on named_contact (company_id, person_id)
+        """,
+    ),
+    db_rules.always(
+      "contacts_within_allowance",
+      "contract",
+      "allowance >= (select count(*) from named_contact where company_id = contract.company_id)",
+      message: "The company would have more named contacts than its contract allows.",
+    ),
   ]
 }

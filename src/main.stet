@@ -13,6 +13,7 @@ import server/http
 import ./access
 import ./companies
 import ./database
+import ./contracts
 import ./accounts
 import ./people
 import ./domains
@@ -26,6 +27,7 @@ fn add_routes(edit router: http.Router<Text>) {
   domains.add_routes(edit router)
   people.add_routes(edit router)
   accounts.add_routes(edit router)
+  contracts.add_routes(edit router)
   router.health("/healthz", () => true)
 }
 

@@ -40,6 +40,8 @@ pub data Person {
   name: Text,
   company_id: CompanyId?,
   is_placed_by_hand: Bool,
+  is_named_contact: Bool,
+  is_administrator: Bool,
 }
 
 pub Person is Json { writes_null = true }

@@ -21,7 +21,14 @@ pub fn add_routes(edit router: http.Router<Text>) {
   router.change("DELETE /people/:id/placement", end_placement)
 }
 
-pub fn directory(user: User) -> Rows<Person> { "select * from {access.people_of(user)}" }
+pub fn directory(user: User) -> Rows<Person> {
+  """
+    select person.*,
+      exists (select 1 from {access.contacts_of(user)} where person_id = person.id) as is_named_contact,
+      exists (select 1 from {access.accounts_of(user)} where person_id = person.id) as is_administrator
+    from {access.people_of(user)}
+    """
+}
 
 // Fails with 404 if there's no such person, or the user may not see them.
 pub fn find(user: User, edit tx: Tx, id: PersonId) -> Person {
@@ -103,6 +110,7 @@ pub fn rehoming(agent: Agent, edit tx: Tx, domain: Domain, holder: CompanyId?) -
 // leave.
 pub fn rehome(agent: Agent, edit tx: Tx, ids: [PersonId], company_id: CompanyId?) {
   tx.execute("delete from {access.accounts(agent)} where person_id = any({ids})")
+  tx.execute("delete from {access.contacts_of(agent.user)} where person_id = any({ids})")
   tx.execute("""
     update {access.people(agent)} set company_id = {company_id}, is_placed_by_hand = false
     where id = any({ids})

@@ -69,3 +69,34 @@ pub fn add_administrator(name: Str, company: Int) -> TestClient {
   expect place(person, company).status() == 200
   log_in(name, appoint(person, company).int_at("id"))
 }
+
+pub fn set_contract(company: Int, allowance: Int, ends_on: Str = "2027-12-31") -> Reply {
+  terms = json.object().put("plan", "Gold").put("allowance", allowance)
+  body = terms.put("starts_on", "2027-01-01").put("ends_on", ends_on).finish()
+  agent().put("/companies/{company}/contract", body)
+}
+
+// Adds a company that has a domain and a contract.
+pub fn add_customer(domain: Str, allowance: Int) -> Int {
+  company = add_company(domain)
+  give_domain(company, domain)
+  expect set_contract(company, allowance).status() == 204
+  company
+}
+
+pub fn name_contact(client: TestClient, company: Int, person: Int) -> Reply {
+  client.put("/companies/{company}/contacts/{person}", "")
+}
+
+pub fn add_contact(email: Str, company: Int) -> Int {
+  person = add_person(email)
+  expect name_contact(agent(), company, person).status() == 204
+  person
+}
+
+// Returns one number from each item of a list in the reply.
+pub fn ids(reply: Reply, list: Str = "items", field: Str = "id") -> List<Int> {
+  List.filled_by(reply.int_at("{list}.size"), i => reply.int_at("{list}.{i}.{field}"))
+}
+
+pub fn contacts(company: Int) -> List<Int> { ids(agent().get("/companies/{company}/contacts")) }

@@ -13,6 +13,7 @@ import server/http
 import ./access
 import ./companies
 import ./database
+import ./callers
 import ./contracts
 import ./accounts
 import ./people
@@ -28,6 +29,7 @@ fn add_routes(edit router: http.Router<Text>) {
   people.add_routes(edit router)
   accounts.add_routes(edit router)
   contracts.add_routes(edit router)
+  callers.add_routes(edit router)
   router.health("/healthz", () => true)
 }
 

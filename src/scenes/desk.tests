@@ -100,3 +100,6 @@ pub fn ids(reply: Reply, list: Str = "items", field: Str = "id") -> List<Int> {
 }
 
 pub fn contacts(company: Int) -> List<Int> { ids(agent().get("/companies/{company}/contacts")) }
+
+pub fn look_up(email: Str) -> Reply { agent().get("/callers?email={email.percent_encode()}") }
+pub fn has_support(email: Str) -> Bool { look_up(email).json_at("has_support") == "true" }

@@ -173,3 +173,16 @@ pub type Contacts {}
 Contacts is tables.Shared { name = "named_contact" }
 
 pub fn contacts_of(user: User) -> Writable<Contacts, Everyone> { user.narrow(Contacts.rows()) }
+
+pub type Tickets {}
+Tickets is tables.Shared { name = "ticket" }
+
+pub Tickets is row_ids.Table {
+  Key = Int
+  fn column() -> row_ids.Column { Tickets.whole().ids_in("id") }
+}
+
+pub type TicketId = Id<Tickets>
+
+pub fn tickets(_: Agent) -> Writable<Tickets, Everyone> { Tickets.rows() }
+pub fn tickets_of(user: User) -> Rows<Tickets> { user.narrow(Tickets.rows()).read_only() }

@@ -158,5 +158,27 @@ pub Migrations is db.Schema {
       "allowance >= (select count(*) from named_contact where company_id = contract.company_id)",
       message: "The company would have more named contacts than its contract allows.",
     ),
+    db.step(
+      "create_ticket",
+      """
+        create table ticket (
+          id bigserial primary key,
+          subject text not null,
+          status text not null default 'open' check (status in ('open', 'closed')),
+          person_id bigint not null references person,
+          email text not null,
+          company_id bigint not null references company,
+          raised_by_company_id bigint not null references company,
+          raised_at timestamptz not null default now());
+        create index ticket_by_company on ticket (company_id, id);
+        create index ticket_by_person on ticket (person_id, id)
+        """,
+    ),
+    db_rules.on_update("closed_ticket_never_changes", "ticket", "old.status = 'open'"),
+    db_rules.on_update(
+      "ticket_keeps_its_origin",
+      "ticket",
+      "new.person_id = old.person_id and new.raised_by_company_id = old.raised_by_company_id",
+    ),
   ]
 }

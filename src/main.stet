@@ -13,6 +13,7 @@ import server/http
 import ./access
 import ./companies
 import ./database
+import ./tickets
 import ./callers
 import ./contracts
 import ./accounts
@@ -30,6 +31,7 @@ fn add_routes(edit router: http.Router<Text>) {
   accounts.add_routes(edit router)
   contracts.add_routes(edit router)
   callers.add_routes(edit router)
+  tickets.add_routes(edit router)
   router.health("/healthz", () => true)
 }
 

@@ -103,3 +103,12 @@ pub fn contacts(company: Int) -> List<Int> { ids(agent().get("/companies/{compan
 
 pub fn look_up(email: Str) -> Reply { agent().get("/callers?email={email.percent_encode()}") }
 pub fn has_support(email: Str) -> Bool { look_up(email).json_at("has_support") == "true" }
+
+pub fn raise(person: Int, subject: Str = "It's broken") -> Reply {
+  agent().post("/tickets", json.object().put("person_id", person).put("subject", subject).finish())
+}
+
+pub fn open_ticket(person: Int) -> Int { raise(person).int_at("id") }
+pub fn close(ticket: Int) -> Reply { agent().post("/tickets/{ticket}/close", "") }
+
+pub fn closed_ticket(person: Int) -> Int { close(open_ticket(person)).int_at("id") }

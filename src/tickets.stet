@@ -26,7 +26,7 @@ pub type Status = open | closed
 pub Status is Json
 pub Status is Row
 
-data Ticket is Json, Row {
+pub data Ticket is Json, Row {
   id: TicketId,
   subject: Text,
   status: Status,

@@ -1,0 +1,186 @@
+// What a move does to places, support and tickets. A preview and the move itself both ask `plan`.
+import json { Json }
+import time { Date }
+import ./access { CompanyId, PersonId, TicketId }
+import ./membership { Person }
+import ./support { Contract, has_support }
+import ./tickets { Ticket }
+
+// In a release the domain becomes nobody's, so its people fall to a domain above it, if there's
+// one.
+pub type Kind = acquisition | spin_off | release
+pub Kind is Json
+
+pub data Move {
+  kind: Kind,
+  today: Date,
+  old_company: CompanyId,
+  old_contract: Contract?,
+  new_contract: Contract?,
+  taken_places: Size,     // How many named contacts the new company has already.
+  people: List<Person>,   // Those who change company, in the order that they joined the directory.
+  tickets: List<Ticket>,  // Tickets that they raised.
+  held_back: Set<TicketId>,
+}
+
+pub data Plan {
+  contacts: List<Person>,  // Those who become named contacts of the new company.
+  gaining: List<Person>,   // Those who gain support.
+  losing: List<Person>,
+  following: List<Ticket>,
+  staying: List<Ticket>,  // The old company's open tickets that don't follow.
+}
+
+spec fn Move.had_support(self, person: Person) -> Bool {
+  person.is_named_contact and @old_contract is some(terms) and terms.is_in_force(@today)
+}
+
+spec fn Move.will_have_support(self, contacts: [Person], id: PersonId) -> Bool {
+  (any contact in contacts { contact.id == id })
+    and @new_contract is some(terms)
+    and terms.is_in_force(@today)
+}
+
+// That's so of rows from the database, whose key is the id.
+spec fn has_unique_ids(people: [Person]) -> Bool {
+  every one in people {
+    every other in people { one.id != other.id or one == other }
+  }
+}
+
+pub fn plan(move: Move) -> Plan {
+  require move.taken_places <= (move.new_contract?.allowance else 0)
+
+  // The free places are filled from the people who move, and no more than those.
+  claim every contact in result.contacts { move.people.has(contact) }
+  claim if move.kind != :release and move.new_contract is some(terms) {
+    result.contacts.size == min(terms.allowance - move.taken_places, move.people.size)
+  } else {
+    result.contacts.is_empty()
+  }
+
+  // It names just those whose support changes.
+  claim every person: Person {
+    result.gaining.has(person)
+      == (move.people.has(person)
+        and not move.had_support(person)
+        and move.will_have_support(result.contacts, person.id))
+  }
+
+  claim every person: Person {
+    result.losing.has(person)
+      == (move.people.has(person)
+        and move.had_support(person)
+        and not move.will_have_support(result.contacts, person.id))
+  }
+
+  // Nobody's support is given to someone who had none.
+  claim if has_unique_ids(move.people) { result.gaining.is_empty() or result.losing.is_empty() }
+
+  // The new company never gets a closed ticket, a third company's, or one that was held back.
+  claim every ticket in result.following {
+    move.tickets.has(ticket)
+      and ticket.status != :closed
+      and ticket.company_id == move.old_company
+      and not move.held_back.has(ticket.id)
+  }
+
+  // The rest go by the kind of move.
+  claim every ticket in move.tickets {
+    if ticket.status == :open
+        and ticket.company_id == move.old_company
+        and not move.held_back.has(ticket.id) {
+      result.following.has(ticket)
+        == (move.kind == :acquisition
+          or (move.kind == :spin_off and move.will_have_support(result.contacts, ticket.person_id)))
+    }
+  }
+
+  open =
+    move.tickets.filter(ticket => ticket.status == :open and ticket.company_id == move.old_company)
+  waiting = Set.of(open.map(ticket => ticket.person_id))
+  contacts = fill_places(move.people, waiting, move.free_places())
+  named = Set.of(contacts.map(person => person.id))
+  prove every id: PersonId {
+    named.has(id) == any contact in contacts { contact.id == id }
+  }
+
+  gaining = move.people.filter(
+    person => not move.supports_before(person) and move.supports_after(named, person.id)
+  )
+  losing = move.people.filter(
+    person => move.supports_before(person) and not move.supports_after(named, person.id)
+  )
+
+  // A gainer wasn't a contact if anyone had support, and so came after all who were.
+  prove if has_unique_ids(move.people) and not gaining.is_empty() and not losing.is_empty() {
+    false
+  } by {
+    spec gainer = gaining[0]
+    spec loser = losing[0]
+    prove move.people.has(gainer) and move.people.has(loser)
+    prove loser.is_named_contact and not gainer.is_named_contact
+    prove named.has(gainer.id) and not named.has(loser.id)
+    prove contacts.has(gainer)
+    prove contacts.has(loser)
+  }
+
+  Plan {
+    gaining,
+    losing,
+    following: open.filter(ticket => move.carries(named, ticket)),
+    staying: open.filter(ticket => not move.carries(named, ticket)),
+    contacts,
+  }
+}
+
+fn Move.free_places(self) -> Int {
+  if @kind != :release and @new_contract is some(terms) {
+    terms.allowance - @taken_places
+  } else {
+    0
+  }
+}
+
+fn Move.supports_before(self, person: Person) -> Bool {
+  has_support(person.is_named_contact, @old_contract, @today)
+}
+
+fn Move.supports_after(self, named: Set<PersonId>, id: PersonId) -> Bool {
+  has_support(named.has(id), @new_contract, @today)
+}
+
+// A buyer takes on all the open work. A spin-off only takes what its own contract will cover.
+fn Move.carries(self, named: Set<PersonId>, ticket: Ticket) -> Bool {
+  not @held_back.has(ticket.id) and match @kind {
+    :acquisition => true
+    :spin_off => @supports_after(named, ticket.person_id)
+    :release => false
+  }
+}
+
+// `waiting` has the people who have an open ticket.
+fn fill_places(people: [Person], waiting: Set<PersonId>, free: Int) -> List<Person> {
+  require free >= 0
+  claim result.size == min(free, people.size)
+  claim every person in result { people.has(person) }
+
+  // No former contact is passed over for someone who wasn't one.
+  claim every chosen in result {
+    every other in people {
+      if other.is_named_contact and not chosen.is_named_contact { result.has(other) }
+    }
+  }
+
+  copy people
+    .sorted_by(person => turn(person.is_named_contact, waiting.has(person.id)))
+    .first_items(free)
+}
+
+// The lowest goes first. The sort is stable, so a tie goes to whoever joined the directory first.
+table turn(was_contact: Bool, has_open_ticket: Bool) -> Int {
+  true  | true  => 0
+  true  | false => 1
+  false | true  => 2
+  false | false => 3
+}

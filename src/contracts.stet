@@ -4,6 +4,7 @@ import error
 import sql
 import server/db { Page, Tx }
 import server/http
+import server/row
 import server/verbs { Verbs }
 import ./access { Agent, CompanyId, PersonId, User }
 import ./companies
@@ -47,6 +48,13 @@ fn list_contacts(user: User, edit tx: Tx, company_id: CompanyId, paging: Paging)
   _ = companies.find(user, edit tx, company_id)
   contacts = people.directory(user).where("company_id = {company_id} and is_named_contact")
   tx.page<Person>(contacts, "id", paging.page())
+}
+
+pub fn count_contacts(user: User, edit tx: Tx, company_id: CompanyId?) -> Size {
+  id = company_id else return 0
+  row.required(
+    tx.one<Size>("select count(*) from {access.contacts_of(user)} where company_id = {id}")
+  )
 }
 
 fn name_contact(user: User, edit tx: Tx, company_id: CompanyId, person_id: PersonId) {

@@ -13,6 +13,7 @@ import server/http
 import ./access
 import ./companies
 import ./database
+import ./moves
 import ./tickets
 import ./callers
 import ./contracts
@@ -32,6 +33,7 @@ fn add_routes(edit router: http.Router<Text>) {
   contracts.add_routes(edit router)
   callers.add_routes(edit router)
   tickets.add_routes(edit router)
+  moves.add_routes(edit router)
   router.health("/healthz", () => true)
 }
 

@@ -82,3 +82,10 @@ fn close(agent: Agent, edit tx: Tx, id: TicketId) -> Ticket {
   )
   find(agent.user, edit tx, id)
 }
+
+// Returns the open tickets that these people raised, whichever company has them.
+pub fn open_of(agent: Agent, edit tx: Tx, ids: [PersonId]) -> List<Ticket> {
+  tx.all<Ticket>("""
+    select * from {access.tickets(agent)} where person_id = any({ids}) and status = 'open' order by id
+    """)
+}

@@ -1,6 +1,6 @@
 // Helpers for the scenes, which run the real server beside an empty database, on a simulated
 // network and clock. The clock starts on 2027-03-01.
-import json
+import json { Json }
 import keys { FakeKeys }
 import server/db { Schema }
 import server/scenarios { Reply, TestClient, as_user }
@@ -112,3 +112,26 @@ pub fn open_ticket(person: Int) -> Int { raise(person).int_at("id") }
 pub fn close(ticket: Int) -> Reply { agent().post("/tickets/{ticket}/close", "") }
 
 pub fn closed_ticket(person: Int) -> Int { close(open_ticket(person)).int_at("id") }
+
+pub data Deal is Json {
+  domain: Text,
+  kind: Text,
+  to_company_id: Int? = none,
+  hold_back: List<Int> = [],
+}
+
+pub fn acquisition(domain: Str, buyer: Int) -> Deal {
+  Deal { domain, kind: "acquisition", to_company_id: buyer }
+}
+
+pub fn spin_off(domain: Str, company: Int) -> Deal {
+  Deal { domain, kind: "spin_off", to_company_id: company }
+}
+
+pub fn release(domain: Str) -> Deal { Deal { domain, kind: "release" } }
+
+pub fn preview(deal: Deal) -> Reply { agent().post("/moves/preview", json.encode(deal)) }
+
+pub fn ticket_ids(reply: Reply, list: Str) -> List<Int> {
+  List.filled_by(reply.int_at("{list}.size"), i => reply.int_at("{list}.{i}"))
+}

@@ -1,0 +1,118 @@
+// Acquisitions, spin-offs and releases, in which a company gives up a domain or part of one.
+import error
+import json { Json }
+import time
+import server/db { Tx }
+import server/http
+import server/verbs { Verbs }
+import ./access { Agent, CompanyId, PersonId, TicketId }
+import ./companies
+import ./contracts
+import ./domains
+import ./membership { Person }
+import ./names { Domain, Email }
+import ./people
+import ./planning { Kind, Move }
+import ./tickets
+
+pub fn add_routes(edit router: http.Router<Text>) { router.query("POST /moves/preview", preview) }
+
+data Request is Json {
+  domain: Domain,
+  kind: Kind,
+  to_company_id: CompanyId? = none,  // A release has none.
+  hold_back: List<TicketId> = [],    // Open tickets that have to stay with the old company.
+}
+
+data Named is Json { id: PersonId, email: Email }
+
+data Outcome {
+  domain: Domain,
+  kind: Kind,
+  from_company_id: CompanyId,
+  to_company_id: CompanyId?,
+  rehomed: List<Named>,
+  named_contacts: List<Named>,
+  gain_support: List<Named>,
+  lose_support: List<Named>,
+  lose_administration: List<Named>,
+  tickets_following: List<TicketId>,
+  tickets_staying: List<TicketId>,
+}
+
+Outcome is Json { writes_null = true }
+
+fn preview(agent: Agent, edit tx: Tx, request: Request) -> Outcome {
+  old_company = giver(agent, edit tx, request)
+  rehoming = people.rehoming(agent, edit tx, request.domain, request.to_company_id)
+  new_company = rehoming.destination
+  open_tickets = tickets.open_of(agent, edit tx, rehoming.people.map(person => person.id))
+
+  move = Move {
+    kind: request.kind,
+    today: time.date(Clock.now()),
+    old_company,
+    old_contract: contracts.find(agent.user, edit tx, old_company),
+    new_contract: contracts.find(agent.user, edit tx, new_company),
+    taken_places: contracts.count_contacts(agent.user, edit tx, new_company),
+    people: rehoming.people,
+    tickets: open_tickets,
+    held_back: Set.of(request.hold_back),
+  }
+
+  plan = planning.plan(move)
+  tickets_staying = plan.staying.map(ticket => ticket.id)
+
+  // A mistyped number would otherwise let the ticket that was meant follow.
+  if not Set.of(tickets_staying).has_all(move.held_back) {
+    fail error.conflict(
+      "A ticket in hold_back isn't an open one that this move affects.",
+      code: "unaffected_ticket",
+    )
+  }
+
+  Outcome {
+    domain: request.domain,
+    kind: request.kind,
+    from_company_id: old_company,
+    to_company_id: new_company,
+    rehomed: named(move.people),
+    named_contacts: named(plan.contacts),
+    gain_support: named(plan.gaining),
+    lose_support: named(plan.losing),
+    lose_administration: named(move.people.filter(person => person.is_administrator)),
+    tickets_following: plan.following.map(ticket => ticket.id),
+    tickets_staying,
+  }
+}
+
+fn named(persons: [Person]) -> List<Named> {
+  persons.map(person => Named { id: person.id, email: person.email })
+}
+
+// Returns the company that gives the domain up, or refuses a request that isn't a move.
+fn giver(agent: Agent, edit tx: Tx, request: Request) -> CompanyId {
+  if (request.kind == :release) != (request.to_company_id is none) {
+    fail error.with_field(
+      error.bad_request("A release has no to_company_id, and any other move needs one."),
+      "to_company_id",
+    )
+  }
+
+  if request.to_company_id is some(id) { _ = companies.find(agent.user, edit tx, id) }
+
+  verified = domains.verified_over(agent, edit tx, [request.domain])
+  holder = if request.kind == :release {
+    verified.get(request.domain.name)
+  } else {
+    membership.company_of(verified, request.domain)
+  }
+
+  company =
+    holder else fail error.conflict("No company has verified that domain.", code: "not_verified")
+  if request.to_company_id == company {
+    fail error.conflict("That domain is the company's already.", code: "already_there")
+  }
+
+  company
+}

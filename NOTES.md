@@ -11,5 +11,5 @@
 2. No company can claim a public email domain, or get its users by claiming a name above or below it.
 3. A closed ticket never changes company, and a company never sees a ticket that another one has.
 4. A company never has more named contacts than its contract allows, and they're all its own people.
-5. A preview changes nothing, and the move does just what the preview showed, all at once or not at all.
+5. A preview changes nothing. A move happens all at once or not at all, and if I send the preview's fingerprint with it, it does just what the preview showed.
 6. Someone who leaves a company stops being its administrator at that moment.

@@ -50,3 +50,7 @@ pub fn assign(agent: Agent, edit tx: Tx, domain: Domain, company_id: CompanyId) 
     where company_id = {company_id} and domain = {domain} and status = 'pending'
     """)
 }
+
+pub fn release(agent: Agent, edit tx: Tx, domain: Domain) {
+  tx.must_change("delete from {access.domains(agent)} where name = {domain}")
+}

@@ -1,9 +1,12 @@
 // Acquisitions, spin-offs and releases, in which a company gives up a domain or part of one.
+import codec
 import error
 import json { Json }
+import sha256
 import time
 import server/db { Tx }
 import server/http
+import server/row_ids
 import server/verbs { Verbs }
 import ./access { Agent, CompanyId, PersonId, TicketId }
 import ./companies
@@ -15,13 +18,17 @@ import ./people
 import ./planning { Kind, Move }
 import ./tickets
 
-pub fn add_routes(edit router: http.Router<Text>) { router.query("POST /moves/preview", preview) }
+pub fn add_routes(edit router: http.Router<Text>) {
+  router.query("POST /moves/preview", preview)
+  router.change("POST /moves", carry_out)
+}
 
 data Request is Json {
   domain: Domain,
   kind: Kind,
   to_company_id: CompanyId? = none,  // A release has none.
-  hold_back: List<TicketId> = [],    // Open tickets that have to stay with the old company.
+  hold_back: List<TicketId> = [],  // Open tickets that have to stay with the old company.
+  fingerprint: Text? = none,  // A preview's. The move is refused if it would now do anything else.
 }
 
 data Named is Json { id: PersonId, email: Email }
@@ -38,9 +45,42 @@ data Outcome {
   lose_administration: List<Named>,
   tickets_following: List<TicketId>,
   tickets_staying: List<TicketId>,
+  fingerprint: Text = "",  // A hash of the fields above.
 }
 
 Outcome is Json { writes_null = true }
+
+Outcome is row_ids.Searchable {
+  skip domain
+  skip fingerprint
+}
+
+// This saves what the preview says, so the two can't disagree.
+fn carry_out(agent: Agent, edit tx: Tx, request: Request) -> Outcome {
+  outcome = preview(agent, edit tx, request)
+  if request.fingerprint is some(previewed) and previewed != outcome.fingerprint {
+    fail error.conflict("Something has changed since that preview.", code: "stale_preview")
+  }
+
+  if request.to_company_id is some(company) {
+    domains.assign(agent, edit tx, request.domain, company)
+  } else {
+    domains.release(agent, edit tx, request.domain)
+  }
+
+  people.rehome(agent, edit tx, outcome.rehomed.map(person => person.id), outcome.to_company_id)
+  if outcome.to_company_id is some(company) {
+    contracts.add_contacts(
+      agent.user,
+      edit tx,
+      company,
+      outcome.named_contacts.map(person => person.id),
+    )
+    tickets.hand_over(agent, edit tx, outcome.tickets_following, company)
+  }
+
+  outcome
+}
 
 fn preview(agent: Agent, edit tx: Tx, request: Request) -> Outcome {
   old_company = giver(agent, edit tx, request)
@@ -71,7 +111,7 @@ fn preview(agent: Agent, edit tx: Tx, request: Request) -> Outcome {
     )
   }
 
-  Outcome {
+  var outcome = Outcome {
     domain: request.domain,
     kind: request.kind,
     from_company_id: old_company,
@@ -84,6 +124,9 @@ fn preview(agent: Agent, edit tx: Tx, request: Request) -> Outcome {
     tickets_following: plan.following.map(ticket => ticket.id),
     tickets_staying,
   }
+
+  outcome.fingerprint = codec.hex(sha256.sha256(json.encode(outcome)))
+  outcome
 }
 
 fn named(persons: [Person]) -> List<Named> {

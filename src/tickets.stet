@@ -89,3 +89,8 @@ pub fn open_of(agent: Agent, edit tx: Tx, ids: [PersonId]) -> List<Ticket> {
     select * from {access.tickets(agent)} where person_id = any({ids}) and status = 'open' order by id
     """)
 }
+
+// The database refuses this for a ticket that's closed.
+pub fn hand_over(agent: Agent, edit tx: Tx, ids: [TicketId], company_id: CompanyId) {
+  tx.execute("update {access.tickets(agent)} set company_id = {company_id} where id = any({ids})")
+}

@@ -118,6 +118,7 @@ pub data Deal is Json {
   kind: Text,
   to_company_id: Int? = none,
   hold_back: List<Int> = [],
+  fingerprint: Text? = none,
 }
 
 pub fn acquisition(domain: Str, buyer: Int) -> Deal {
@@ -131,6 +132,7 @@ pub fn spin_off(domain: Str, company: Int) -> Deal {
 pub fn release(domain: Str) -> Deal { Deal { domain, kind: "release" } }
 
 pub fn preview(deal: Deal) -> Reply { agent().post("/moves/preview", json.encode(deal)) }
+pub fn carry_out(deal: Deal) -> Reply { agent().post("/moves", json.encode(deal)) }
 
 pub fn ticket_ids(reply: Reply, list: Str) -> List<Int> {
   List.filled_by(reply.int_at("{list}.size"), i => reply.int_at("{list}.{i}"))

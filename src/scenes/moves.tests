@@ -3,8 +3,9 @@ import keys { KeyChecks }
 import server/scenarios
 import ./desk {
   Deal, acquisition, add_administrator, add_contact, add_customer, add_person, agent, appoint,
-  closed_ticket, company_of, contacts, ids, open_ticket, preview, refusal, release, set_contract,
-  spin_off, ticket_ids, with_server,
+  carry_out, close, file_claim, give_domain, has_support, log_in, place, closed_ticket, company_of,
+  contacts, ids, open_ticket, preview, refusal, release, set_contract, spin_off, ticket_ids,
+  with_server,
 }
 
 with scenarios
@@ -52,5 +53,99 @@ test "what isn't a move is refused" {
     expect refusal(preview(Deal { ..copy deal, hold_back: [closed] })) == "409 unaffected_ticket"
     expect add_administrator("gil", globex).post("/moves/preview", json.encode(deal)).status()
       == 403
+  })
+}
+
+test "an acquisition brings people and open tickets, and the buyer never sees a closed one" {
+  with_server(() => {
+    (acme, globex) = (add_customer("acme.com", 2), add_customer("globex.com", 2))
+    (ada, gil) = (add_administrator("ada", acme), add_administrator("gil", globex))
+    incumbent = add_contact("gus@globex.com", globex)
+    (ann, bo) = (add_contact("ann@acme.com", acme), add_contact("bo@eu.acme.com", acme))
+    (closed, open, secret) = (closed_ticket(ann), open_ticket(ann), open_ticket(ann))
+    expect file_claim(gil, globex, "acme.com").status() == 201
+
+    deal = Deal { ..acquisition("acme.com", globex), hold_back: [secret] }
+    shown = preview(deal)
+    expect carry_out(Deal { ..copy deal, fingerprint: shown.text_at("fingerprint") }).body
+      == shown.body
+    expect company_of(ann) == globex and company_of(bo) == globex
+    expect contacts(globex) == [incumbent, ann] and contacts(acme).is_empty()
+    expect has_support("ann@acme.com") and not has_support("bo@eu.acme.com")
+    expect gil.get("/claims?status=pending").int_at("items.size") == 0
+
+    expect ids(ada.get("/tickets")) == [closed, secret] and ids(gil.get("/tickets")) == [open]
+    expect gil.get("/tickets/{closed}").status() == 404
+      and ada.get("/tickets/{open}").status() == 404
+    expect gil.get("/tickets/{open}").int_at("raised_by_company_id") == acme
+    expect refusal(carry_out(deal)) == "409 already_there"
+  })
+}
+
+test "a move leaves alone those who are placed by hand, or under a more specific domain" {
+  with_server(() => {
+    (acme, globex) = (add_customer("acme.com", 2), add_customer("globex.com", 9))
+    give_domain(acme, "labs.acme.com")
+    (ann, bo) = (add_contact("ann@acme.com", acme), add_contact("bo@labs.acme.com", acme))
+    expect place(ann, acme).status() == 200
+    _ = open_ticket(ann)
+
+    outcome = carry_out(acquisition("acme.com", globex))
+    expect ids(outcome, "rehomed").is_empty()
+      and ticket_ids(outcome, "tickets_following").is_empty()
+    expect contacts(acme) == [ann, bo] and company_of(add_person("cy@acme.com")) == globex
+  })
+}
+
+test "a spin-off takes a subdomain's people, and its administrators lose the old company" {
+  with_server(() => {
+    (acme, labs) = (add_customer("acme.com", 3), add_customer("labs.example", 1))
+    ann = add_contact("ann@acme.com", acme)
+    (bo, cy) = (add_contact("bo@labs.acme.com", acme), add_contact("cy@labs.acme.com", acme))
+    tickets = [ann, bo, cy].map(person => open_ticket(person))
+    former = log_in("bo", appoint(bo, acme).int_at("id"))
+
+    expect carry_out(spin_off("labs.acme.com", labs)).status() == 200
+    expect [ann, bo, cy].map(person => company_of(person)) == [acme, labs, labs]
+    expect contacts(acme) == [ann] and contacts(labs) == [bo]
+    expect ids(agent().get("/tickets?company_id={labs}")) == [tickets[1]]
+    expect former.get("/tickets").status() == 401
+  })
+}
+
+test "a released domain's people fall to the domain above, or to nobody, and no ticket follows" {
+  with_server(() => {
+    (labs, acme) = (add_customer("labs.acme.com", 1), add_customer("acme.com", 1))
+    bo = add_contact("bo@labs.acme.com", labs)
+    ticket = open_ticket(bo)
+
+    expect ids(carry_out(release("labs.acme.com")), "lose_support") == [bo]
+    expect company_of(bo) == acme and contacts(acme).is_empty()
+    expect carry_out(release("acme.com")).json_at("to_company_id") == "null"
+    expect company_of(bo) is none and ids(agent().get("/tickets?company_id={labs}")) == [ticket]
+  })
+}
+
+test "a ticket that followed stays where it was closed, even if the domain goes back" {
+  with_server(() => {
+    (acme, globex) = (add_customer("acme.com", 1), add_customer("globex.com", 1))
+    ticket = open_ticket(add_contact("ann@acme.com", acme))
+    expect carry_out(acquisition("acme.com", globex)).status() == 200
+    expect close(ticket).status() == 200
+    expect carry_out(spin_off("acme.com", acme)).status() == 200
+    expect agent().get("/tickets/{ticket}").int_at("company_id") == globex
+  })
+}
+
+test "a move is refused if it would no longer do what its preview showed" {
+  with_server(() => {
+    (acme, globex) = (add_customer("acme.com", 1), add_customer("globex.com", 1))
+    ann = add_contact("ann@acme.com", acme)
+    var deal = acquisition("acme.com", globex)
+    deal.fingerprint = preview(deal).text_at("fingerprint")
+
+    _ = add_contact("gus@globex.com", globex)
+    expect refusal(carry_out(deal)) == "409 stale_preview"
+    expect company_of(ann) == acme
   })
 }

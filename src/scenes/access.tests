@@ -1,0 +1,77 @@
+import keys { KeyChecks }
+import server/access_test { Customer }
+import server/request_search
+import server/scenarios
+import ./desk {
+  Deal, add_administrator, add_company, add_contact, add_person, agent, appoint, carry_out, close,
+  file_claim, log_in, name_contact, preview, raise, set_contract, spin_off, verify, with_server,
+}
+
+with scenarios
+with Keys, KeyChecks = desk.fake_keys()
+
+fn set_up_company(name: Str) -> Customer {
+  company = add_company(name)
+  admin = add_administrator(name, company)
+  _ = verify(file_claim(admin, company, "{name}.example").int_at("id"))
+  _ = file_claim(admin, company, "{name}.test")
+  _ = set_contract(company, 3)
+
+  contact = add_contact("{name}@{name}.example", company)
+  _ = raise(contact, "{name}'s open ticket")
+  _ = close(raise(contact, "{name}'s closed ticket").int_at("id"))
+  spin_off_lab(name, company)
+  _ = agent().put("/public-domains/{name}-mail.example", "")
+  _ = agent().delete("/public-domains/{name}-mail.example")
+
+  member = add_person("member@{name}.example")
+  _ = name_contact(admin, company, member)
+  account = appoint(member, company).int_at("id")
+  leaver = log_in("leaver of {name}", account)
+
+  // The test copies the last request for a token, which would otherwise sign the leaver out.
+  _ = log_in("spare agent", agent().post("/agents", `{"name":"Sam"}`).int_at("id"))
+
+  Customer {
+    people: [admin],
+    staff: [agent()],
+    refused: [
+      (
+        admin,
+        "POST PUT DELETE /* except /companies/:company_id/claims /claims/:id /companies/:company_id/contacts/*",
+      ),
+    ],
+    staff_only: [
+      "/accounts/*",
+      "/agents",
+      "/callers",
+      "/moves/*",
+      "/public-domains/*",
+      "POST /companies",
+      "POST /people",
+      "/people/:id/placement",
+      "POST /tickets/*",
+      "POST /claims/*",
+      "/companies/:company_id/administrators",
+      "PUT /companies/:company_id/contract",
+    ],
+    leavers: [(leaver, agent().new_request("DELETE", "/accounts/{account}", ""))],
+  }
+}
+
+fn spin_off_lab(name: Str, company: Int) {
+  ticket = raise(add_contact("{name}@lab.{name}.example", company), "{name}'s secret").int_at("id")
+  deal = Deal { ..spin_off("lab.{name}.example", add_company("{name}'s lab")), hold_back: [ticket] }
+  _ = (preview(deal), carry_out(deal))
+}
+
+// This finds each route by itself, including any that are added later.
+test "each route keeps companies apart" {
+  set_time_limit(10m)
+  access_test.run(with_server, set_up_company)
+}
+
+test "no request panics or breaks one of the database's rules" (seed: request_search.Seed) {
+  set_time_limit(10m)
+  request_search.run(with_server, seed, set_up_company, requests: 200)
+}

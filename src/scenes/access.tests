@@ -3,8 +3,9 @@ import server/access_test { Customer }
 import server/request_search
 import server/scenarios
 import ./desk {
-  Deal, add_administrator, add_company, add_contact, add_person, agent, appoint, carry_out, close,
-  file_claim, log_in, name_contact, preview, raise, set_contract, spin_off, verify, with_server,
+  Deal, release, add_administrator, add_company, add_contact, add_person, agent, appoint, carry_out,
+  close, file_claim, log_in, name_contact, preview, raise, set_contract, spin_off, verify,
+  with_server,
 }
 
 with scenarios
@@ -25,6 +26,8 @@ fn set_up_company(name: Str) -> Customer {
   _ = agent().delete("/public-domains/{name}-mail.example")
 
   member = add_person("member@{name}.example")
+  _ = name_contact(admin, company, member)
+  _ = admin.delete("/companies/{company}/contacts/{member}")
   _ = name_contact(admin, company, member)
   account = appoint(member, company).int_at("id")
   leaver = log_in("leaver of {name}", account)
@@ -60,9 +63,14 @@ fn set_up_company(name: Str) -> Customer {
 }
 
 fn spin_off_lab(name: Str, company: Int) {
-  ticket = raise(add_contact("{name}@lab.{name}.example", company), "{name}'s secret").int_at("id")
-  deal = Deal { ..spin_off("lab.{name}.example", add_company("{name}'s lab")), hold_back: [ticket] }
+  person = add_contact("{name}@lab.{name}.example", company)
+  hold_back = List.filled_by(2, _ => raise(person, "{name}'s secret").int_at("id"))
+  deal = Deal { ..spin_off("lab.{name}.example", add_company("{name}'s lab")), hold_back }
   _ = (preview(deal), carry_out(deal))
+
+  // It's given back, so that the search can make the move again.
+  back = release(deal.domain)
+  _ = carry_out(Deal { ..copy back, fingerprint: preview(back).text_at("fingerprint") })
 }
 
 // This finds each route by itself, including any that are added later.
@@ -71,7 +79,10 @@ test "each route keeps companies apart" {
   access_test.run(with_server, set_up_company)
 }
 
-test "no request panics or breaks one of the database's rules" (seed: request_search.Seed) {
+// Each seed takes about 20 seconds.
+type Seed = request_search.Seed where it < 16
+
+test "no request panics or breaks one of the database's rules" (seed: Seed) {
   set_time_limit(10m)
-  request_search.run(with_server, seed, set_up_company, requests: 200)
+  request_search.run(with_server, seed, set_up_company)
 }

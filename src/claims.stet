@@ -18,7 +18,7 @@ pub fn add_routes(edit router: http.Router<Text>) {
   router.change("POST /companies/:company_id/claims", add_claim)
   router.query("GET /claims", list_claims)
   router.change("DELETE /claims/:id", withdraw)
-  router.change("POST /claims/:id/verify", verify)
+  router.with(people.whole_domain, group => group.change("POST /claims/:id/verify", verify))
   router.change("POST /claims/:id/reject", reject)
 }
 

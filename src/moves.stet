@@ -19,8 +19,10 @@ import ./planning { Kind, Move }
 import ./tickets
 
 pub fn add_routes(edit router: http.Router<Text>) {
-  router.query("POST /moves/preview", preview)
-  router.change("POST /moves", carry_out)
+  router.with(people.whole_domain, group => {
+    group.query("POST /moves/preview", preview)
+    group.change("POST /moves", carry_out)
+  })
 }
 
 data Request is Json {

@@ -21,6 +21,9 @@ pub fn add_routes(edit router: http.Router<Text>) {
   router.change("DELETE /people/:id/placement", end_placement)
 }
 
+// For a route that may load everyone at a domain, and change their company.
+pub const whole_domain = http.Options { time_limit: 5m, cpu: 10s, memory: 1 << 30 }
+
 pub fn directory(user: User) -> Rows<Person> {
   """
     select person.*,

@@ -13,3 +13,34 @@
 4. A company never has more named contacts than its contract allows, and they're all its own people.
 5. A preview changes nothing. A move happens all at once or not at all, and if I send the preview's fingerprint with it, it does just what the preview showed.
 6. Someone who leaves a company stops being its administrator at that moment.
+
+## Other rules
+### Domains
+- Addresses and domains are ASCII, and are kept in lower case with no final dot. An international domain is written in punycode.
+- A verified domain covers every name below it.
+- A registry's suffix, such as co.uk, can't be claimed, though a name below it can. The built-in list has the common ones.
+- Agents can add public domains, unless one overlaps a verified domain. They can't remove the built-in ones.
+- Several companies may claim one domain, and a claim's reply doesn't say whether another has it. A company may have 1,000 claims pending.
+- Agents check a claim outside this service. It looks nothing up in the DNS.
+- Verifying a claim never takes people from another company, even for a subdomain. That needs a move.
+
+### People and accounts
+- An address belongs to one person. People and companies can't be edited or deleted.
+- Someone who changes company stops being a named contact of the old one.
+- Only an acquisition or a spin-off fills places or brings tickets. A verification, a release or a placement by hand doesn't.
+- Account 1 signs in with ADMIN_TOKEN, and can't be removed or given another token.
+- A name, a plan or a ticket's subject has up to 200 characters, and a request's body up to 64 KiB.
+
+### Contracts and tickets
+- A company has one contract. Its first and last days both count, in UTC.
+- An allowance can't be cut below the number of named contacts. Remove some first.
+- Agents raise tickets, and only for people who have support. Closing one is final.
+
+### Moves
+- A move is of one domain, which may be a subdomain that wasn't verified by itself. Domains below it that were verified separately stay where they are.
+- A move needs no claim. If the new company has one pending, it becomes verified.
+- A released domain's people fall to a verified domain above it, or to no company.
+- Free places go first to former named contacts with an open ticket, then the other former contacts, then anyone else with an open ticket, and then the rest. A tie goes to whoever joined the directory first.
+- A move never displaces the new company's own contacts. It fills places even if that company's contract isn't in force.
+- A ticket that stays remains open with the old company, and doesn't follow the person's later moves from other companies.
+- A move is refused if `hold_back` lists a ticket that it wouldn't affect.

@@ -118,10 +118,10 @@ pub fn plan(move: Move) -> Plan {
   } by {
     spec gainer = gaining[0]
     spec loser = losing[0]
-    prove move.people.has(gainer) and move.people.has(loser)
+
+    // So `fill_places` can't have chosen the gainer without the loser.
     prove loser.is_named_contact and not gainer.is_named_contact
     prove named.has(gainer.id) and not named.has(loser.id)
-    prove contacts.has(gainer)
     prove contacts.has(loser)
   }
 

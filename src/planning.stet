@@ -42,11 +42,7 @@ spec fn Move.will_have_support(self, contacts: [Person], id: PersonId) -> Bool {
 }
 
 // That's so of rows from the database, whose key is the id.
-spec fn has_unique_ids(people: [Person]) -> Bool {
-  every one in people {
-    every other in people { one.id != other.id or one == other }
-  }
-}
+spec fn has_unique_ids(people: [Person]) -> Bool { people.all_distinct(person => person.id) }
 
 pub fn plan(move: Move) -> Plan {
   require move.taken_places <= (move.new_contract?.allowance else 0)
@@ -58,6 +54,9 @@ pub fn plan(move: Move) -> Plan {
   } else {
     result.contacts.is_empty()
   }
+
+  // Nobody takes two places.
+  claim if has_unique_ids(move.people) { has_unique_ids(result.contacts) }
 
   // It names just those whose support changes.
   claim every person: Person {
@@ -95,6 +94,19 @@ pub fn plan(move: Move) -> Plan {
           or (move.kind == :spin_off and move.will_have_support(result.contacts, ticket.person_id)))
     }
   }
+
+  // Each of the old company's open tickets either follows or stays, and no other is listed.
+  claim every ticket: Ticket {
+    result.staying.has(ticket)
+      == (move.tickets.has(ticket)
+        and ticket.status == :open
+        and ticket.company_id == move.old_company
+        and not result.following.has(ticket))
+  }
+
+  claim result.following.size + result.staying.size == move.tickets.count(
+    ticket => ticket.status == :open and ticket.company_id == move.old_company
+  )
 
   open =
     move.tickets.filter(ticket => ticket.status == :open and ticket.company_id == move.old_company)
@@ -164,6 +176,7 @@ fn fill_places(people: [Person], waiting: Set<PersonId>, free: Int) -> List<Pers
   require free >= 0
   claim result.size == min(free, people.size)
   claim every person in result { people.has(person) }
+  claim if has_unique_ids(people) { has_unique_ids(result) }
 
   // No former contact is passed over for someone who wasn't one.
   claim every chosen in result {

@@ -44,6 +44,25 @@ spec fn Move.will_have_support(self, contacts: [Person], id: PersonId) -> Bool {
 // That's so of rows from the database, whose key is the id.
 spec fn has_unique_ids(people: [Person]) -> Bool { people.all_distinct(person => person.id) }
 
+spec fn Move.is_waiting(self, person: Person) -> Bool {
+  any ticket in @tickets {
+    ticket.person_id == person.id and ticket.status == :open and ticket.company_id == @old_company
+  }
+}
+
+// Having been a contact counts most, then having an open ticket, and then joining first.
+spec fn goes_before(one: Person, one_waits: Bool, other: Person, other_waits: Bool) -> Bool {
+  if one.is_named_contact != other.is_named_contact { return one.is_named_contact }
+  if one_waits != other_waits { return one_waits }
+  one.id.value < other.id.value
+}
+
+spec fn is_in_joining_order(people: [Person]) -> Bool {
+  every later in 0..people.size {
+    every earlier in 0..later { people[earlier].id.value < people[later].id.value }
+  }
+}
+
 pub fn plan(move: Move) -> Plan {
   require move.taken_places <= (move.new_contract?.allowance else 0)
 
@@ -57,6 +76,17 @@ pub fn plan(move: Move) -> Plan {
 
   // Nobody takes two places.
   claim if has_unique_ids(move.people) { has_unique_ids(result.contacts) }
+
+  // Nobody is passed over for someone whose turn comes later.
+  claim if is_in_joining_order(move.people) {
+    every chosen in result.contacts {
+      every other in move.people {
+        if goes_before(other, move.is_waiting(other), chosen, move.is_waiting(chosen)) {
+          result.contacts.has(other)
+        }
+      }
+    }
+  }
 
   // It names just those whose support changes.
   claim every person: Person {
@@ -182,6 +212,16 @@ fn fill_places(people: [Person], waiting: Set<PersonId>, free: Int) -> List<Pers
   claim every chosen in result {
     every other in people {
       if other.is_named_contact and not chosen.is_named_contact { result.has(other) }
+    }
+  }
+
+  claim if is_in_joining_order(people) {
+    every chosen in result {
+      every other in people {
+        if goes_before(other, waiting.has(other.id), chosen, waiting.has(chosen.id)) {
+          result.has(other)
+        }
+      }
     }
   }
 

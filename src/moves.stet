@@ -102,6 +102,37 @@ fn preview(agent: Agent, edit tx: Tx, request: Request) -> Outcome {
     held_back: Set.of(request.hold_back),
   }
 
+  outcome_of(request.domain, new_company, move)
+}
+
+fn outcome_of(domain: Domain, new_company: CompanyId?, move: Move) -> Outcome {
+  // It's refused just when `hold_back` has something other than one of the old company's open
+  // tickets, and otherwise each of those stays.
+  claim succeeds == every id in move.held_back {
+    any ticket in move.tickets {
+      ticket.id == id and ticket.status == :open and ticket.company_id == move.old_company
+    }
+  }
+
+  claim if succeeds {
+    every id in move.held_back {
+      result.tickets_staying.has(id) and not result.tickets_following.has(id)
+    }
+  }
+
+  // Each list in the reply is the one that its name says.
+  claim if succeeds {
+    planned = planning.plan(move)
+    result.to_company_id == new_company
+      and lists(result.rehomed, move.people)
+      and lists(result.named_contacts, planned.contacts)
+      and lists(result.gain_support, planned.gaining)
+      and lists(result.lose_support, planned.losing)
+      and lists(result.lose_administration, move.people.filter(person => person.is_administrator))
+      and result.tickets_following == planned.following.map(ticket => ticket.id)
+      and result.tickets_staying == planned.staying.map(ticket => ticket.id)
+  }
+
   plan = planning.plan(move)
   tickets_staying = plan.staying.map(ticket => ticket.id)
 
@@ -114,9 +145,9 @@ fn preview(agent: Agent, edit tx: Tx, request: Request) -> Outcome {
   }
 
   var outcome = Outcome {
-    domain: request.domain,
-    kind: request.kind,
-    from_company_id: old_company,
+    domain,
+    kind: move.kind,
+    from_company_id: move.old_company,
     to_company_id: new_company,
     rehomed: named(move.people),
     named_contacts: named(plan.contacts),
@@ -129,6 +160,12 @@ fn preview(agent: Agent, edit tx: Tx, request: Request) -> Outcome {
 
   outcome.fingerprint = codec.hex(sha256.sha256(json.encode(outcome)))
   outcome
+}
+
+spec fn lists(shown: [Named], persons: [Person]) -> Bool {
+  shown.size == persons.size and every at in 0..shown.size {
+    shown[at].id == persons[at].id and shown[at].email == persons[at].email
+  }
 }
 
 fn named(persons: [Person]) -> List<Named> {

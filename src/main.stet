@@ -23,6 +23,9 @@ import ./domains
 import ./claims
 import ./public_domains
 
+// Only a move hands tickets to another company.
+claim never uses tickets.hand_over except [moves.carry_out]
+
 fn add_routes(edit router: http.Router<Text>) {
   companies.add_routes(edit router)
   public_domains.add_routes(edit router)

@@ -4,7 +4,7 @@ import error
 import json { Json }
 import sha256
 import time
-import server/db { Tx }
+import server/db { Db, Tx }
 import server/http
 import server/row_ids
 import server/verbs { Verbs }
@@ -57,8 +57,47 @@ Outcome is row_ids.Searchable {
   skip fingerprint
 }
 
-// This saves what the preview says, so the two can't disagree.
 fn carry_out(agent: Agent, edit tx: Tx, request: Request) -> Outcome {
+  // It replies with a preview from its own transaction, which has the fingerprint that was sent.
+  claim if succeeds {
+    (last preview(_, _, request) returned shown and shown == result)
+      and (request.fingerprint is none or request.fingerprint == result.fingerprint)
+  }
+
+  // It saves just the people, contacts and tickets that the preview lists.
+  claim before people.rehome(_, _, ids, company) {
+    last preview returned shown
+      and ids == shown.rehomed.map(person => person.id)
+      and company == shown.to_company_id
+  }
+
+  claim before contracts.add_contacts(_, _, company, ids) {
+    last preview returned shown
+      and ids == shown.named_contacts.map(person => person.id)
+      and company == shown.to_company_id
+  }
+
+  claim before tickets.hand_over(_, _, ids, company) {
+    last preview returned shown
+      and ids == shown.tickets_following
+      and company == shown.to_company_id
+  }
+
+  claim if succeeds {
+    people.rehome called
+      and if result.to_company_id is not none {
+        contracts.add_contacts called and tickets.hand_over called
+      }
+  }
+
+  claim never uses Db.write except [
+    domains.assign,
+    domains.release,
+    people.rehome,
+    contracts.add_contacts,
+    tickets.hand_over,
+  ]
+
   outcome = preview(agent, edit tx, request)
   if request.fingerprint is some(previewed) and previewed != outcome.fingerprint {
     fail error.conflict("Something has changed since that preview.", code: "stale_preview")
@@ -85,6 +124,11 @@ fn carry_out(agent: Agent, edit tx: Tx, request: Request) -> Outcome {
 }
 
 fn preview(agent: Agent, edit tx: Tx, request: Request) -> Outcome {
+  // A ticket that the agent holds back never follows.
+  claim if succeeds {
+    every id in request.hold_back { not result.tickets_following.has(id) }
+  }
+
   old_company = giver(agent, edit tx, request)
   rehoming = people.rehoming(agent, edit tx, request.domain, request.to_company_id)
   new_company = rehoming.destination
@@ -131,6 +175,12 @@ fn outcome_of(domain: Domain, new_company: CompanyId?, move: Move) -> Outcome {
       and lists(result.lose_administration, move.people.filter(person => person.is_administrator))
       and result.tickets_following == planned.following.map(ticket => ticket.id)
       and result.tickets_staying == planned.staying.map(ticket => ticket.id)
+  }
+
+  // The fingerprint covers every other field, including any that's added later.
+  claim if succeeds {
+    result.fingerprint
+      == codec.hex(sha256.sha256(json.encode(Outcome { ..result, fingerprint: "" })))
   }
 
   plan = planning.plan(move)

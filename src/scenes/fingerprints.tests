@@ -1,0 +1,112 @@
+// What may happen between a preview and its move.
+import keys { KeyChecks }
+import tasks
+import server/scenarios { move_clock }
+import server/test_db
+import ./desk {
+  Deal, acquisition, add_contact, add_customer, add_person, agent, appoint, carry_out, close,
+  give_domain, ids, open_ticket, place, preview, raise, refusal, set_contract, ticket_ids,
+  with_server,
+}
+
+with scenarios
+with Keys, KeyChecks = desk.fake_keys()
+
+// Globex is about to buy Acme. Ann gets its last place and her ticket follows, and Bo loses
+// support.
+data Sale { acme: Int, globex: Int, ann: Int, bo: Int, gus: Int, ticket: Int, deal: Deal }
+
+fn previewed_sale() -> Sale {
+  (acme, globex) = (add_customer("acme.com", 2), add_customer("globex.com", 2))
+  (ann, bo) = (add_contact("ann@acme.com", acme), add_contact("bo@eu.acme.com", acme))
+  gus = add_contact("gus@globex.com", globex)
+  expect set_contract(globex, 2, ends_on: "2027-03-01").status() == 204
+  ticket = open_ticket(ann)
+  Sale { acme, globex, ann, bo, gus, ticket, deal: previewed(acquisition("acme.com", globex)) }
+}
+
+fn previewed(deal: Deal) -> Deal {
+  Deal { ..copy deal, fingerprint: preview(deal).text_at("fingerprint") }
+}
+
+type Change =
+  | ticket_raised
+  | ticket_closed
+  | ticket_replaced
+  | person_added
+  | person_placed
+  | contact_removed
+  | administrator_appointed
+  | allowance_raised
+  | contract_ended
+  | subdomain_verified
+  | sold_to_another
+  | other_buyer
+  | other_kind
+  | ticket_held_back
+
+fn Sale.undergo(edit self, change: Change) {
+  match change {
+    :ticket_raised => _ = open_ticket(@ann)
+    :ticket_closed => expect close(@ticket).status() == 200
+    :ticket_replaced => expect close(@ticket).status() == 200 and raise(@ann).status() == 201
+    :person_added => _ = add_person("cy@acme.com")
+    :person_placed => expect place(@bo, @acme).status() == 200
+    :contact_removed => expect agent().delete("/companies/{@acme}/contacts/{@bo}").status() == 204
+    :administrator_appointed => expect appoint(@bo, @acme).status() == 201
+    :allowance_raised => expect set_contract(@globex, 3).status() == 204
+    :contract_ended => move_clock(24h)
+    :subdomain_verified => give_domain(@acme, "eu.acme.com")
+    :sold_to_another => {
+      expect carry_out(acquisition("acme.com", add_customer("initech.com", 2))).status() == 200
+    }
+    :other_buyer => @deal.to_company_id = add_customer("initech.com", 1)
+    :other_kind => @deal.kind = "spin_off"
+    :ticket_held_back => @deal.hold_back = [@ticket]
+  }
+}
+
+test "any change to a move's outcome stops it, until it's previewed again" {
+  change = each(Change.all)
+  with_server(() => {
+    var sale = previewed_sale()
+    sale.undergo(change)
+
+    stored = test_db.read_rows()
+    expect refusal(carry_out(sale.deal)) == "409 stale_preview"
+    fresh = previewed(sale.deal)
+    expect test_db.read_rows() == stored  // Neither the refusal nor the preview saved anything.
+
+    expect carry_out(fresh).status() == 200
+    expect test_db.read_rows() != stored
+  })
+}
+
+test "work that a move doesn't affect leaves its preview good" {
+  with_server(() => {
+    sale = previewed_sale()
+    _ = (open_ticket(sale.gus), add_person("cy@notacme.com"), add_customer("initech.com", 1))
+    move_clock(1h)
+    expect carry_out(sale.deal).status() == 200
+  })
+}
+
+test "a ticket that's raised during a previewed move is never handed over unseen" {
+  with_server(() => {
+    sale = previewed_sale()
+    replies = simulate(only: [], () => tasks.map_index(2, i => {
+      if i == 0 { carry_out(sale.deal) } else { raise(sale.ann) }
+    }))
+
+    // Either the ticket was Acme's and stopped the move, or it was Globex's from the start.
+    company = replies[1].int_at("raised_by_company_id")
+    if company == sale.acme {
+      expect refusal(replies[0]) == "409 stale_preview"
+    } else {
+      expect ticket_ids(replies[0], "tickets_following") == [sale.ticket]
+    }
+
+    expect ids(agent().get("/tickets?company_id={company}"))
+      == [sale.ticket, replies[1].int_at("id")]
+  })
+}

@@ -180,5 +180,7 @@ pub Migrations is db.Schema {
       "ticket",
       "new.person_id = old.person_id and new.raised_by_company_id = old.raised_by_company_id",
     ),
+    // Deleting an open one is refused too, or it could be added again with another origin.
+    db_rules.on_delete("ticket_is_never_deleted", "ticket", "false").ignorable(),
   ]
 }

@@ -47,6 +47,21 @@ test "the database refuses a write that would break a rule" {
   })
 }
 
+test "the database refuses to delete a ticket" {
+  with_server(() => {
+    ann = add_contact("ann@acme.com", add_customer("acme.com", 1))
+    _ = (closed_ticket(ann), open_ticket(ann))
+
+    with db.Pool = db.new_pool(), db.Db = test_db.of_scene() {
+      expect refusal("delete from ticket where id = 1").contains("ticket_is_never_deleted")
+      expect refusal("delete from ticket where id = 2").contains("ticket_is_never_deleted")
+      _ = refusal("truncate ticket")  // This error doesn't name the rule.
+    }
+
+    expect test_db.rows("select id from ticket").size == 2
+  })
+}
+
 fn refusal(statement: Sql) -> Text {
   db.transaction(tx => tx.execute(db.unchecked(statement))) catch e { return "{e.detail()}" }
   "it was saved"

@@ -182,5 +182,33 @@ pub Migrations is db.Schema {
     ),
     // Deleting an open one is refused too, or it could be added again with another origin.
     db_rules.on_delete("ticket_is_never_deleted", "ticket", "false").ignorable(),
+    // most_specific_domain_decides and a move both go by these rows. So there has to be one for
+    // each label of the address's domain, and no other. Their key keeps any from counting twice.
+    db_rules.always(
+      "person_domains_match_address",
+      "person",
+      """
+        email ~ '^[^@]+@[a-z0-9-]+([.][a-z0-9-]+)+$' and (
+          select count(*) = cardinality(string_to_array(split_part(person.email, '@', 2), '.'))
+            and bool_and(
+              right('.' || split_part(person.email, '@', 2), length(domain) + 1) = '.' || domain)
+          from person_domain where person_id = person.id)
+        """,
+    ).ignorable(),
+    // The rules compare names exactly, so another spelling would get past them.
+    db.step(
+      "domain_has_one_spelling",
+      """
+        alter table domain add constraint domain_has_one_spelling
+          check (name ~ '^[a-z0-9-]+([.][a-z0-9-]+)+$')
+        """,
+    ).ignorable(),
+    db.step(
+      "public_domain_has_one_spelling",
+      """
+        alter table public_domain add constraint public_domain_has_one_spelling
+          check (name ~ '^[a-z0-9-]+([.][a-z0-9-]+)+$')
+        """,
+    ).ignorable(),
   ]
 }

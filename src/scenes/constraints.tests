@@ -4,7 +4,8 @@ import server/db
 import server/scenarios
 import server/test_db
 import ./desk {
-  add_contact, add_customer, add_person, appoint, closed_ticket, open_ticket, with_server,
+  add_contact, add_customer, add_person, appoint, closed_ticket, company_of, open_ticket,
+  with_server,
 }
 
 with scenarios
@@ -59,6 +60,55 @@ test "the database refuses to delete a ticket" {
     }
 
     expect test_db.rows("select id from ticket").size == 2
+  })
+}
+
+test "the database ties a person's domains to their address" {
+  with_server(() => {
+    _ = (add_customer("acme.com", 1), add_person("ann.lee@eu.acme.com"))
+
+    // Each leaves everyone in the company that their rows of person_domain give.
+    statements: [Sql] = [
+      "update person set email = 'ann.lee@eu.globex.com'",
+      "insert into person (email, name) values ('bo@acme.com', 'Bo')",
+      "delete from person_domain where domain = 'eu.acme.com'",
+      "insert into person_domain values (1, 'globex.com')",
+      "update person_domain set domain = 'us.acme.com' where domain = 'eu.acme.com'",
+      "update person_domain set domain = 'u.acme.com' where domain = 'eu.acme.com'",
+      "update person_domain set domain = 'lee@eu.acme.com' where domain = 'eu.acme.com'",
+      """
+        with bo as (insert into person (email, name) values ('bo@ACME.com', 'Bo') returning id)
+        insert into person_domain select id, unnest(array['ACME.com', 'com']) from bo
+        """,
+    ]
+
+    with db.Pool = db.new_pool(), db.Db = test_db.of_scene() {
+      for statement in statements {
+        expect refusal(statement).contains("person_domains_match_address")
+      }
+    }
+  })
+}
+
+test "the database takes the oddest names that the server does" {
+  with_server(() => {
+    acme = add_customer("0-a.xn--p1ai", 1)
+    longest = "{"a".repeat(64)}@{"a.".repeat(119)}bb.0-a.xn--p1ai"
+    for email in ["A.!#$%&'*+-/=?^_`\{|}~@0-A.xn--p1ai.", "a@0-a.xn--p1ai.0-a.xn--p1ai", longest] {
+      expect company_of(add_person(email)) == acme
+    }
+  })
+}
+
+test "the database refuses another spelling of a domain" {
+  with_server(() => {
+    _ = add_customer("acme.com", 1)
+    with db.Pool = db.new_pool(), db.Db = test_db.of_scene() {
+      expect refusal("insert into domain values ('GMail.com', 1, now())")
+        .contains("domain_has_one_spelling")
+      expect refusal("insert into public_domain values ('acme.com.')")
+        .contains("public_domain_has_one_spelling")
+    }
   })
 }
 

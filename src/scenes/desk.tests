@@ -42,7 +42,7 @@ pub fn give_domain(company: Int, domain: Str) {
 
 pub fn add_person(email: Str) -> Int {
   agent()
-    .post("/people", json.object().put("email", email).put("name", email).finish())
+    .post("/people", json.object().put("email", email).put("name", email.first_bytes(200)).finish())
     .int_at("id")
 }
 

@@ -40,7 +40,7 @@
 - A move is of one domain, which may be a subdomain that wasn't verified by itself. Domains below it that were verified separately stay where they are.
 - A move needs no claim. If the new company has one pending, it becomes verified.
 - A released domain's people fall to a verified domain above it, or to no company.
-- Free places go first to former named contacts with an open ticket, then the other former contacts, then anyone else with an open ticket, and then the rest. A tie goes to whoever joined the directory first.
+- Free places go first to former named contacts with an open ticket, then the other former contacts, then anyone else with an open ticket, and then the rest. A tie goes to whoever joined the directory first. A ticket only counts if it would follow them, so one that's held back doesn't, and nor does any in a spin-off whose new contract isn't in force.
 - A move never displaces the new company's own contacts. It fills places even if that company's contract isn't in force.
 - A ticket that stays remains open with the old company, and doesn't follow the person's later moves from other companies.
 - A move is refused if `hold_back` lists a ticket that it wouldn't affect.

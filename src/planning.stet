@@ -44,13 +44,19 @@ spec fn Move.will_have_support(self, contacts: [Person], id: PersonId) -> Bool {
 // That's so of rows from the database, whose key is the id.
 spec fn has_unique_ids(people: [Person]) -> Bool { people.all_distinct(person => person.id) }
 
+// Whether they have a ticket that would follow them, if they had a place.
 spec fn Move.is_waiting(self, person: Person) -> Bool {
-  any ticket in @tickets {
-    ticket.person_id == person.id and ticket.status == :open and ticket.company_id == @old_company
+  takes_tickets = @kind == :acquisition
+    or (@kind == :spin_off and @new_contract is some(terms) and terms.is_in_force(@today))
+  takes_tickets and any ticket in @tickets {
+    ticket.person_id == person.id
+      and ticket.status == :open
+      and ticket.company_id == @old_company
+      and not @held_back.has(ticket.id)
   }
 }
 
-// Having been a contact counts most, then having an open ticket, and then joining first.
+// Having been a contact counts most, then waiting on a ticket, and then joining first.
 spec fn goes_before(one: Person, one_waits: Bool, other: Person, other_waits: Bool) -> Bool {
   if one.is_named_contact != other.is_named_contact { return one.is_named_contact }
   if one_waits != other_waits { return one_waits }
@@ -140,7 +146,14 @@ pub fn plan(move: Move) -> Plan {
 
   open =
     move.tickets.filter(ticket => ticket.status == :open and ticket.company_id == move.old_company)
-  waiting = Set.of(open.map(ticket => ticket.person_id))
+
+  // A ticket that has to stay doesn't count, or the new company could tell of it from who got a
+  // place.
+  waiting = Set.of(
+    open.filter(ticket => move.carries(ticket, has_place: true)).map(ticket => ticket.person_id)
+  )
+  prove every person in move.people { waiting.has(person.id) == move.is_waiting(person) }
+
   contacts = fill_places(move.people, waiting, move.free_places())
   named = Set.of(contacts.map(person => person.id))
   prove every id: PersonId {
@@ -170,9 +183,46 @@ pub fn plan(move: Move) -> Plan {
   Plan {
     gaining,
     losing,
-    following: open.filter(ticket => move.carries(named, ticket)),
-    staying: open.filter(ticket => not move.carries(named, ticket)),
+    following: open.filter(ticket => move.carries(ticket, named.has(ticket.person_id))),
+    staying: open.filter(ticket => not move.carries(ticket, named.has(ticket.person_id))),
     contacts,
+  }
+}
+
+// The new company can't tell from what it gets that any ticket stayed behind. It would get the same
+// contacts and tickets if there had been no others.
+pub proof fn tickets_that_stay_are_hidden(move: Move, bare: Move) {
+  require is_in_joining_order(move.people)
+  require identical(bare, Move { ..move, tickets: plan(move).following, held_back: bare.held_back })
+  require bare.held_back.is_empty(), plan(bare) returns _
+
+  claim every person: Person {
+    plan(bare).contacts.has(person) == plan(move).contacts.has(person)
+  }
+
+  claim every ticket: Ticket {
+    plan(bare).following.has(ticket) == plan(move).following.has(ticket)
+  }
+
+  spec chosen = plan(move).contacts
+  spec chosen_bare = plan(bare).contacts
+
+  // Those who were chosen keep their turn, and nobody else's comes sooner.
+  prove every person in chosen {
+    if move.is_waiting(person) { bare.is_waiting(person) }
+  }
+
+  prove every person in move.people {
+    if bare.is_waiting(person) { move.is_waiting(person) }
+  }
+
+  // So one choice contains the other, and they're the same size.
+  prove (every person in chosen { chosen_bare.has(person) })
+    or (every person in chosen_bare { chosen.has(person) })
+  if every person in chosen { chosen_bare.has(person) } {
+    pigeonhole(chosen, person => person, chosen_bare)
+  } else {
+    pigeonhole(chosen_bare, person => person, chosen)
   }
 }
 
@@ -193,15 +243,15 @@ fn Move.supports_after(self, named: Set<PersonId>, id: PersonId) -> Bool {
 }
 
 // A buyer takes on all the open work. A spin-off only takes what its own contract will cover.
-fn Move.carries(self, named: Set<PersonId>, ticket: Ticket) -> Bool {
+fn Move.carries(self, ticket: Ticket, has_place: Bool) -> Bool {
   not @held_back.has(ticket.id) and match @kind {
     :acquisition => true
-    :spin_off => @supports_after(named, ticket.person_id)
+    :spin_off => has_support(has_place, @new_contract, @today)
     :release => false
   }
 }
 
-// `waiting` has the people who have an open ticket.
+// `waiting` has the people who have an open ticket that can follow them.
 fn fill_places(people: [Person], waiting: Set<PersonId>, free: Int) -> List<Person> {
   require free >= 0
   claim result.size == min(free, people.size)

@@ -78,7 +78,7 @@ test "too few places cost support, and spare ones give it" {
 test "a contract that has ended has places, but gives no support" {
   lapsed = gold(3, ends_on: new_year)
   into = plan(Move { ..example(:spin_off, 3), new_contract: lapsed })
-  expect who(into.contacts) == [4, 3] and who(into.losing) == [3, 4] and into.following.is_empty()
+  expect who(into.contacts) == [3, 4] and who(into.losing) == [3, 4] and into.following.is_empty()
   expect who(plan(Move { ..example(:spin_off, 3), old_contract: lapsed }).gaining) == [3, 4]
 }
 
@@ -94,4 +94,13 @@ test "a ticket that's held back stays" {
   held =
     plan(Move { ..example(each(:acquisition, :spin_off), 9), held_back: Set.of([TicketId(40)]) })
   expect which(held.following) == [20] and which(held.staying) == [40]
+}
+
+test "a ticket that has to stay doesn't win its person a place" {
+  held = Move { ..example(each(:acquisition, :spin_off), 2), held_back: Set.of([TicketId(40)]) }
+  expect who(plan(held).contacts) == [3]
+
+  lapsed = gold(2, ends_on: new_year)
+  expect who(plan(Move { ..example(:spin_off, 2), new_contract: lapsed }).contacts) == [3]
+  expect who(plan(Move { ..example(:acquisition, 2), new_contract: lapsed }).contacts) == [4]
 }

@@ -166,17 +166,20 @@ fn Model.hand_over(edit self, site: Site, kind: Kind, buyer: Company, holds_firs
     ticket.is_open and ticket.company == before.owner(site) and movers.has(ticket.person)
   })
 
+  if holds_first_back and affected.first() is some(ticket) { deal.hold_back = [ticket.id] }
+  takes_tickets = kind == :acquisition or @in_force.get(buyer) == true
+  may_follow = affected.filter(ticket => takes_tickets and not deal.hold_back.has(ticket.id))
+
   for (was_contact, is_waiting) in [(true, true), (true, false), (false, true), (false, false)] {
     for person in movers {
       if before.contacts.has(person) == was_contact
-          and affected.any(ticket => ticket.person == person) == is_waiting
+          and may_follow.any(ticket => ticket.person == person) == is_waiting
           and @has_room(buyer) {
         @contacts[person] = buyer
       }
     }
   }
 
-  if holds_first_back and affected.first() is some(ticket) { deal.hold_back = [ticket.id] }
   supported = persons.filter(person => @has_support(person))
   for edit ticket in @tickets {
     if affected.has(ticket)

@@ -20,7 +20,7 @@ data Parties { seller: Int, buyer: Int, sue: TestClient, bea: TestClient, ann: I
 const sold: Str = "labs.acme.com"
 
 fn set_up() -> Parties {
-  (seller, buyer) = (add_customer(sold, 2), add_customer("acme.com", 2))
+  (seller, buyer) = (add_customer(sold, 3), add_customer("acme.com", 2))
   Parties {
     seller,
     buyer,
@@ -82,7 +82,10 @@ test "after a move, the new company can't tell what stayed with the old one" {
   kind = each("acquisition", "spin_off", "release")
   two_worlds.run(with_server, worlds => {
     Parties { seller, buyer, sue, bea, ann, bo } = set_up()
-    _ = open_ticket(ann)
+
+    // Cy gets one of the two places, so Ann and Bo compete for the other.
+    cy = add_contact("cy@{sold}", seller)
+    _ = open_ticket(cy)
     _ = worlds.secretly(owner: sue, outsiders: [bea], () => add_secrets(seller, bo))
     even_out_numbers()
 
@@ -93,7 +96,7 @@ test "after a move, the new company can't tell what stayed with the old one" {
       Deal { domain: sold, kind, to_company_id: buyer, hold_back }
     }
 
-    expect ids(carry_out(deal), "rehomed") == [ann, bo]
+    expect ids(carry_out(deal), "rehomed") == [ann, bo, cy]
     pry(edit worlds, bea, buyer, bo)
   })
 }

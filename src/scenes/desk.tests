@@ -70,9 +70,14 @@ pub fn add_administrator(name: Str, company: Int) -> TestClient {
   log_in(name, appoint(person, company).int_at("id"))
 }
 
-pub fn set_contract(company: Int, allowance: Int, ends_on: Str = "2027-12-31") -> Reply {
+pub fn set_contract(
+  company: Int,
+  allowance: Int,
+  ends_on: Str = "2027-12-31",
+  starts_on: Str = "2027-01-01",
+) -> Reply {
   terms = json.object().put("plan", "Gold").put("allowance", allowance)
-  body = terms.put("starts_on", "2027-01-01").put("ends_on", ends_on).finish()
+  body = terms.put("starts_on", starts_on).put("ends_on", ends_on).finish()
   agent().put("/companies/{company}/contract", body)
 }
 

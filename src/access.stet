@@ -57,6 +57,8 @@ pub Agent is verbs.Caller<Text> {
   role = Int(Role.agent)
 
   fn admit(take by: SignedIn<Text>, _given: (), edit tx: Tx) -> Agent {
+    claim if succeeds { result.user.reach is :every_company }
+
     user = admit_user(by, edit tx)
     if user.reach is not :every_company { fail error.forbidden() }
     Agent { user }
@@ -68,11 +70,16 @@ pub Agent is verbs.Caller<Text> {
 fn admit_user(by: SignedIn<Text>, edit tx: Tx) -> User {
   id = by.id.to_int() else panic("sign_in gives an account's number")
   login = tx.find<Login>(Accounts.rows(), id) else fail error.new(401, code: "account_ended")
-  match login.role {
-    :agent => User { reach: :every_company }
-    :administrator => User {
-      reach: :only(login.company_id else panic("a constraint gives them a company")),
-    }
+  User { reach: login.reach() }
+}
+
+fn Login.reach(self) -> Reach {
+  claim (result is :every_company) == (@role == :agent)
+  claim if result is :only(company) { @company_id == company }
+
+  match @role {
+    :agent => :every_company
+    :administrator => :only(@company_id else panic("a constraint gives them a company"))
   }
 }
 

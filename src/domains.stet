@@ -1,7 +1,7 @@
 // The verified domains, each of which belongs to one company.
 import json { Json }
 import sql { Row }
-import server/db { Page, Tx }
+import server/db { Db, Page, Tx }
 import server/http
 import server/verbs { Verbs }
 import ./access { Agent, CompanyId, User }
@@ -39,6 +39,9 @@ pub fn holder(agent: Agent, edit tx: Tx, domain: Domain) -> CompanyId? {
 
 // Makes `domain` the company's, and settles its claim on it, if it has one.
 pub fn assign(agent: Agent, edit tx: Tx, domain: Domain, company_id: CompanyId) {
+  // The database doesn't know the registries' suffixes, so only this check keeps them out.
+  claim before Db.write() { public_domains.check_claimable(_, domain) returned _ }
+
   public_domains.check_claimable(edit tx, domain)
   tx.execute("""
     insert into {access.domains(agent)} (name, company_id, verified_at)

@@ -87,6 +87,15 @@ pub fn rehoming(
     }
   }
 
+  // It only takes people from within the domain, and from the company that had it. So verifying a
+  // domain that nobody had takes nobody from a company.
+  claim every person in result.people {
+    if person.company_id == company_of(verified, person.email.domain) {
+      is_within(person.email.domain.name, domain.name)
+        and person.company_id == company_of(verified, domain)
+    }
+  }
+
   after = with_holder(verified, domain, holder)
   destination = company_of(after, domain)
   Rehoming {

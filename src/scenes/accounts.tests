@@ -1,8 +1,9 @@
 import keys { KeyChecks }
-import server/scenarios
+import tasks
+import server/scenarios { wait }
 import ./desk {
   add_administrator, add_company, add_person, agent, appoint, file_claim, give_domain, log_in,
-  place, refusal, verify, with_server,
+  place, refusal, verify, with_server, with_token,
 }
 
 with scenarios
@@ -61,5 +62,23 @@ test "an administrator is one of the company's people, and stops when they leave
     expect ann.get("/people").status() == 401
     expect agent().delete("/people/{person}/placement").status() == 200
     expect ann.get("/people").status() == 401
+  })
+}
+
+test "a token that's replaced during its own request can't take the account back" {
+  with_server(() => {
+    id = agent().post("/agents", `{"name":"Kim"}`).int_at("id")
+    thief = log_in("thief", id).with_slow_body(500ms)
+
+    // The thief is signed in once their headers arrive, and Kim gets a new token before their body.
+    replies = tasks.map_index(2, i => {
+      if i == 0 { return thief.post("/accounts/{id}/token", "\{}") }
+
+      wait(100ms)
+      agent().post("/accounts/{id}/token", "")
+    })
+
+    expect replies[0].status() == 401
+    expect with_token("kim", replies[1].text_at("token")).get("/accounts").status() == 200
   })
 }

@@ -14,6 +14,7 @@
 4. A company never has more named contacts than its contract allows, and they're all its own people.
 5. A preview changes nothing. A move happens all at once or not at all, and if I send the preview's fingerprint with it, it does just what the preview showed.
 6. Someone who leaves a company stops being its administrator at that moment.
+7. Once my token is replaced or my account is removed, a request that was still arriving gets nothing.
 
 ## Other rules
 ### Domains

@@ -22,22 +22,36 @@ pub Role is Row
 // A migration adds this account. Its token is the setting ADMIN_TOKEN.
 pub const first_agent = AccountId(1)
 
-data Login is Row { id: AccountId, role: Role, company_id: CompanyId? }
+data Login is Row { id: AccountId, role: Role, company_id: CompanyId?, token_hash: List<u8>? }
+
+// What a request signed in with. ADMIN_TOKEN has no stored hash.
+pub type Credential { account: AccountId, token_hash: List<u8>? }
+
+// The library keeps idempotency keys under this, so they outlast a token.
+fn Credential.owner(self) -> Text { "{@account}" }
 
 // Every other token is stored, as its hash.
-pub fn sign_in(request: http.SignInRequest, admin_token: keys.Key) -> auth.SignIn<Text> {
+pub fn sign_in(request: http.SignInRequest, admin_token: keys.Key) -> auth.SignIn<Credential> {
   proof = auth.verify_key("ADMIN_TOKEN", request.bearer(), admin_token) catch e {
     return auth.key_unavailable(e)
   }
 
   if proof is not none {
-    return auth.by_proof_lookup(proof, _ => :found("{first_agent}", Int(Role.agent)))
+    return auth.by_proof_lookup_with_id(
+      proof,
+      _ => :found(Credential { account: first_agent, token_hash: none }, Int(Role.agent)),
+      credential => credential.owner(),
+    )
   }
 
-  auth.by_hash(request.bearer(), hash => {
-    login = Accounts.whole().find_by_token<Login>("token_hash", hash) else return :unknown
-    :found("{login.id}", Int(login.role))
-  })
+  auth.by_hash_with_id(
+    request.bearer(),
+    hash => {
+      login = Accounts.whole().find_by_token<Login>("token_hash", hash) else return :unknown
+      :found(Credential { account: login.id, token_hash: login.token_hash }, Int(login.role))
+    },
+    credential => credential.owner(),
+  )
 }
 
 type Reach = every_company | only(CompanyId)
@@ -45,18 +59,20 @@ type Reach = every_company | only(CompanyId)
 // An agent, who reaches every company's rows, or an administrator, who reaches their own company's.
 pub check User { reach: Reach }
 
-pub User is verbs.Caller<Text> {
+pub User is verbs.Caller<Credential> {
   checks = ["account"]
-  fn admit(take by: SignedIn<Text>, _given: (), edit tx: Tx) -> User { admit_user(by, edit tx) }
+  fn admit(take by: SignedIn<Credential>, _given: (), edit tx: Tx) -> User {
+    admit_user(by, edit tx)
+  }
 }
 
 pub check Agent { pub readonly user: User }
 
-pub Agent is verbs.Caller<Text> {
+pub Agent is verbs.Caller<Credential> {
   checks = ["account", "agent"]
   role = Int(Role.agent)
 
-  fn admit(take by: SignedIn<Text>, _given: (), edit tx: Tx) -> Agent {
+  fn admit(take by: SignedIn<Credential>, _given: (), edit tx: Tx) -> Agent {
     claim if succeeds { result.user.reach is :every_company }
 
     user = admit_user(by, edit tx)
@@ -65,12 +81,23 @@ pub Agent is verbs.Caller<Text> {
   }
 }
 
-// The account is read again in the request's own transaction. Otherwise an administrator who was
-// signed in just before a move could read what their old company had just after it.
-fn admit_user(by: SignedIn<Text>, edit tx: Tx) -> User {
-  id = by.id.to_int() else panic("sign_in gives an account's number")
-  login = tx.find<Login>(Accounts.rows(), id) else fail error.new(401, code: "account_ended")
+// A request is signed in before its body arrives, so the account is read again in its transaction.
+// Otherwise a caller who held the body back could act after a move, or after losing their token.
+fn admit_user(by: SignedIn<Credential>, edit tx: Tx) -> User {
+  claim if succeeds {
+    last current_login(_, by.id.account) returned login
+      and login.token_hash == by.id.token_hash
+      and (result.reach is :every_company) == (login.role == :agent)
+      and if result.reach is :only(company) { login.company_id == company }
+  }
+
+  login = current_login(edit tx, by.id.account)
+  if login.token_hash != by.id.token_hash { fail error.new(401, code: "token_replaced") }
   User { reach: login.reach() }
+}
+
+fn current_login(edit tx: Tx, account: AccountId) -> Login {
+  tx.find<Login>(Accounts.rows(), account) else fail error.new(401, code: "account_ended")
 }
 
 fn Login.reach(self) -> Reach {

@@ -7,11 +7,11 @@ import server/db { Page, Tx }
 import server/http { Created }
 import server/row
 import server/verbs { Verbs }
-import ./access { AccountId, Agent, CompanyId, PersonId, Role }
+import ./access { AccountId, Agent, CompanyId, Credential, PersonId, Role }
 import ./fields { Name, OfCompany, Paging }
 import ./people
 
-pub fn add_routes(edit router: http.Router<Text>) {
+pub fn add_routes(edit router: http.Router<Credential>) {
   router.change("POST /agents", add_agent)
   router.change("POST /companies/:company_id/administrators", add_administrator)
   router.query("GET /accounts", list_accounts)

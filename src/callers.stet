@@ -5,7 +5,7 @@ import time
 import server/db { Tx }
 import server/http
 import server/verbs { Verbs }
-import ./access { Agent }
+import ./access { Agent, Credential }
 import ./companies { Company }
 import ./contracts
 import ./domains
@@ -14,7 +14,7 @@ import ./names { Email }
 import ./people
 import ./support { Contract }
 
-pub fn add_routes(edit router: http.Router<Text>) { router.query("GET /callers", look_up) }
+pub fn add_routes(edit router: http.Router<Credential>) { router.query("GET /callers", look_up) }
 
 data Lookup is http.Query { email: Email }
 

@@ -6,7 +6,7 @@ import server/db { Page, Tx }
 import server/http { Created }
 import server/row
 import server/verbs { Verbs }
-import ./access { Agent, ClaimId, CompanyId, User }
+import ./access { Agent, ClaimId, CompanyId, Credential, User }
 import ./companies
 import ./domains
 import ./fields { OfCompany, Paging }
@@ -14,7 +14,7 @@ import ./names { Domain }
 import ./people
 import ./public_domains
 
-pub fn add_routes(edit router: http.Router<Text>) {
+pub fn add_routes(edit router: http.Router<Credential>) {
   router.change("POST /companies/:company_id/claims", add_claim)
   router.query("GET /claims", list_claims)
   router.change("DELETE /claims/:id", withdraw)

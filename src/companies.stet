@@ -6,10 +6,10 @@ import server/db { Page, Tx }
 import server/http { Created }
 import server/row
 import server/verbs { Verbs }
-import ./access { Agent, CompanyId, User }
+import ./access { Agent, CompanyId, Credential, User }
 import ./fields { Name, Paging }
 
-pub fn add_routes(edit router: http.Router<Text>) {
+pub fn add_routes(edit router: http.Router<Credential>) {
   router.change("POST /companies", add_company)
   router.query("GET /companies", list_companies)
   router.query("GET /companies/:id", find)

@@ -6,14 +6,14 @@ import server/db { Page, Tx }
 import server/http
 import server/row
 import server/verbs { Verbs }
-import ./access { Agent, CompanyId, PersonId, User }
+import ./access { Agent, CompanyId, Credential, PersonId, User }
 import ./companies
 import ./fields { Paging }
 import ./membership { Person }
 import ./people
 import ./support { Contract }
 
-pub fn add_routes(edit router: http.Router<Text>) {
+pub fn add_routes(edit router: http.Router<Credential>) {
   router.change("PUT /companies/:company_id/contract", set_contract)
   router.query("GET /companies/:company_id/contract", show_contract)
   router.query("GET /companies/:company_id/contacts", list_contacts)

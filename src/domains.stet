@@ -4,13 +4,15 @@ import sql { Row }
 import server/db { Db, Page, Tx }
 import server/http
 import server/verbs { Verbs }
-import ./access { Agent, CompanyId, User }
+import ./access { Agent, CompanyId, Credential, User }
 import ./fields { OfCompany, Paging }
 import ./membership { Verified }
 import ./names { Domain }
 import ./public_domains
 
-pub fn add_routes(edit router: http.Router<Text>) { router.query("GET /domains", list_domains) }
+pub fn add_routes(edit router: http.Router<Credential>) {
+  router.query("GET /domains", list_domains)
+}
 
 data VerifiedDomain is Json, Row { name: Domain, company_id: CompanyId, verified_at: Moment }
 

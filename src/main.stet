@@ -10,7 +10,7 @@ import system
 import server/config
 import server/db { Db, Tx }
 import server/http
-import ./access
+import ./access { Credential }
 import ./companies
 import ./database
 import ./moves
@@ -26,7 +26,7 @@ import ./public_domains
 // Only a move hands tickets to another company.
 claim never uses tickets.hand_over except [moves.carry_out]
 
-fn add_routes(edit router: http.Router<Text>) {
+fn add_routes(edit router: http.Router<Credential>) {
   companies.add_routes(edit router)
   public_domains.add_routes(edit router)
   claims.add_routes(edit router)

@@ -8,7 +8,7 @@ import server/db { Db, Tx }
 import server/http
 import server/row_ids
 import server/verbs { Verbs }
-import ./access { Agent, CompanyId, PersonId, TicketId }
+import ./access { Agent, CompanyId, Credential, PersonId, TicketId }
 import ./companies
 import ./contracts
 import ./domains
@@ -18,7 +18,7 @@ import ./people
 import ./planning { Kind, Move }
 import ./tickets
 
-pub fn add_routes(edit router: http.Router<Text>) {
+pub fn add_routes(edit router: http.Router<Credential>) {
   router.with(people.whole_domain, group => {
     group.query("POST /moves/preview", preview)
     group.change("POST /moves", carry_out)

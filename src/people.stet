@@ -6,14 +6,14 @@ import sql { Rows }
 import server/db { Page, Tx }
 import server/http { Created }
 import server/verbs { Verbs }
-import ./access { Agent, CompanyId, PersonId, User }
+import ./access { Agent, CompanyId, Credential, PersonId, User }
 import ./companies
 import ./domains
 import ./fields { Name, OfCompany, Paging }
 import ./membership { Person, Rehoming }
 import ./names { Domain, Email }
 
-pub fn add_routes(edit router: http.Router<Text>) {
+pub fn add_routes(edit router: http.Router<Credential>) {
   router.change("POST /people", add_person)
   router.query("GET /people", list_people)
   router.query("GET /people/:id", find)

@@ -5,11 +5,11 @@ import sql { Row }
 import server/db { Page, Tx }
 import server/http
 import server/verbs { Verbs }
-import ./access { Agent }
+import ./access { Agent, Credential }
 import ./fields { Paging }
 import ./names { Domain, is_within }
 
-pub fn add_routes(edit router: http.Router<Text>) {
+pub fn add_routes(edit router: http.Router<Credential>) {
   router.query("GET /public-domains", list_public_domains)
   router.change("PUT /public-domains/:domain", add_public_domain)
   router.change("DELETE /public-domains/:domain", remove_public_domain)

@@ -8,14 +8,14 @@ import server/db { Page, Tx }
 import server/http { Created }
 import server/row
 import server/verbs { Verbs }
-import ./access { Agent, CompanyId, PersonId, TicketId, User }
+import ./access { Agent, CompanyId, Credential, PersonId, TicketId, User }
 import ./contracts
 import ./fields { Name, Paging }
 import ./names { Email }
 import ./people
 import ./support
 
-pub fn add_routes(edit router: http.Router<Text>) {
+pub fn add_routes(edit router: http.Router<Credential>) {
   router.change("POST /tickets", raise)
   router.query("GET /tickets", list_tickets)
   router.query("GET /tickets/:id", find)

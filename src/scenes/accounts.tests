@@ -82,3 +82,15 @@ test "a token that's replaced during its own request can't take the account back
     expect with_token("kim", replies[1].text_at("token")).get("/accounts").status() == 200
   })
 }
+
+test "a write that's retried with a new token is still only done once" {
+  with_server(() => {
+    id = agent().post("/agents", `{"name":"Kim"}`).int_at("id")
+    companies = List.filled_by(2, _ => {
+      kim = log_in("kim", id).with_header("idempotency-key", "add Acme")
+      kim.post("/companies", `{"name":"Acme"}`).int_at("id")
+    })
+
+    expect companies == [1, 1]
+  })
+}

@@ -1,6 +1,7 @@
 #!/bin/bash
 # Verifies and then moves a domain with 100,000 people, 10,000 named contacts and 100,000 tickets,
-# through the built program, and reads the lists at that size. PEOPLE can ask for more.
+# through the built program, and reads the lists at that size. The desk keeps working during the
+# move. PEOPLE can ask for more.
 set -euo pipefail
 people=${PEOPLE:-100000}
 contacts=$((people / 10))
@@ -8,7 +9,7 @@ contacts=$((people / 10))
 export ADMIN_TOKEN=a-token-for-this-script-alone
 "$PROGRAM" > server.log 2>&1 &
 server=$!
-trap 'kill $server; wait $server || true' EXIT
+trap 'rm -f is_busy; kill $server; wait || true' EXIT
 curl -sf --retry 60 --retry-delay 1 --retry-all-errors "$URL/healthz" > /dev/null
 
 # call METHOD PATH [BODY] leaves the reply in reply.json.
@@ -20,6 +21,16 @@ call() {
 expect() { jq -e "$1" reply.json > /dev/null || { echo "not so: $1"; exit 1; }; }
 sql() { psql "$DATABASE_URL" -qAt -v ON_ERROR_STOP=1 -c "$1"; }
 contract() { echo "{\"plan\":\"Gold\",\"allowance\":$1,\"starts_on\":\"2020-01-01\"}"; }
+
+# Adds people whom the move doesn't affect, for as long as the file is_busy is there.
+add_strangers() {
+  for ((n = 0; ; n++)); do
+    [ -e is_busy ] || return 0
+    curl -s -o /dev/null -w '%{http_code}\n' "$URL/people" -H "authorization: Bearer $ADMIN_TOKEN" \
+      --json "{\"email\":\"p$n@initech.com\",\"name\":\"Pat\"}"
+    sleep 0.2
+  done
+}
 
 call POST /companies '{"name":"Acme"}'
 call POST /companies '{"name":"Globex"}'
@@ -54,8 +65,14 @@ call POST /moves/preview "{$deal}"
 expect "(.rehomed | length) == $people and [.lose_support[].id] == [$people]"
 expect "(.tickets_staying | length) == $held"
 cp reply.json preview.json
+touch is_busy
+add_strangers > statuses.txt &
+strangers=$!
 call POST /moves "{$deal,\"fingerprint\":$(jq .fingerprint preview.json)}"
+rm is_busy
+wait $strangers
 cmp reply.json preview.json
+[ "$(sort -u statuses.txt)" = 201 ]
 
 [ "$(sql "select count(*) from person where company_id = 2")" = $people ]
 [ "$(sql "select count(*) from named_contact where company_id = 2")" = $((contacts - 1)) ]

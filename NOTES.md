@@ -46,3 +46,4 @@
 - A move never displaces the new company's own contacts. It fills places even if that company's contract isn't in force.
 - A ticket that stays remains open with the old company, and doesn't follow the person's later moves from other companies.
 - A move is refused if `hold_back` lists a ticket that it wouldn't affect.
+- A move or a verification of a large domain holds up everyone's writes while it's saved, for up to two minutes, and reads go on. One that follows another may first wait four times as long as that took. If saving takes over two minutes, it may be refused with 503 until the desk is quiet. Any request may take ten minutes.

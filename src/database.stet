@@ -4,6 +4,15 @@ import server/db
 import server/db_rules
 import server/idempotency_sql
 
+// A change to a large domain conflicts with almost any other write, and is too slow ever to commit
+// first. So after a few tries it runs alone, and other writes wait for up to this long.
+pub const max_write_pause = 2m
+
+// Writes are paused for a fifth of the time at most, so one such change may have to wait four times
+// as long for its turn. Every request gets this limit, since a write only waits for half of its
+// own.
+pub const time_limit = max_write_pause * 5
+
 pub type Migrations {}
 
 // At startup the server runs any of these that it hasn't run before. To change a table, add a step

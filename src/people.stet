@@ -8,6 +8,7 @@ import server/http { Created }
 import server/verbs { Verbs }
 import ./access { Agent, CompanyId, Credential, PersonId, User }
 import ./companies
+import ./database
 import ./domains
 import ./fields { Name, OfCompany, Paging }
 import ./membership { Person, Rehoming }
@@ -22,7 +23,7 @@ pub fn add_routes(edit router: http.Router<Credential>) {
 }
 
 // For a route that may load everyone at a domain, and change their company.
-pub const whole_domain = http.Options { time_limit: 5m, cpu: 10s, memory: 1 << 30 }
+pub const whole_domain = http.Options { time_limit: database.time_limit, cpu: 10s, memory: 1 << 30 }
 
 pub fn directory(user: User) -> Rows<Person> {
   """

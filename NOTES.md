@@ -1,6 +1,11 @@
 # Notes
 
 ## Open questions
+- **Who keeps the list of public domains complete?** SPEC.md says that they can never be claimed, but not which they are. The built-in list has about a hundred, and lacks others such as hotmail.com.au, outlook.com.br and gmx.fr, and suffixes such as com.es. Until an agent adds one, a company can claim it, and gets its users if an agent verifies that. Agents can't add a suffix without shutting out the companies below it. The alternative is to load published lists, and keep them current.
+- **May a large move hold up the whole desk's writes?** Here it does, for about 10 s at 100,000 people, since it could otherwise never finish during working hours. The alternatives are to make such moves at night, or to lock just the companies involved, which means redesigning every write.
+- **Should a move need its preview's fingerprint?** Here it's optional, and a null counts as none. So a script whose preview failed can send null, and the move goes ahead unseen.
+- **How many tickets must a move be able to hold back?** The limit on a body leaves room for about 8,000 with seven-digit numbers, and a longer list gets 413. The alternatives are a larger limit, or a way to hold back all of them.
+- **Should administrators have a rate limit?** They have none, and each write's idempotency key is stored for a day. So one who means harm can use disk space and slow the desk. A limit would also slow a company's honest scripts.
 - **May a company tell how busy the desk is?** Tickets, claims, people and companies are numbered in order across the whole desk. So gaps in a company's own numbers show how many others there are, though not whose or what they say. Hiding that takes random numbers and another order for lists, which would change the API, so it's left as it is.
 - **Where does a ticket end up if it follows a move and is closed later?** SPEC.md says that closed tickets stay with the company that raised them, and also that open ones may follow. Here a ticket stays for good with the company that has it when it's closed, since sending it back would show the old company the new one's work. It always records which company raised it.
 - **Which open tickets follow?** SPEC.md leaves that to the service. Here they all do in an acquisition. In a spin-off, only those of people who have support at the new company do. The agent can hold any back.
@@ -45,5 +50,6 @@
 - Free places go first to former named contacts with an open ticket, then the other former contacts, then anyone else with an open ticket, and then the rest. A tie goes to whoever joined the directory first. A ticket only counts if it would follow them, so one that's held back doesn't, and nor does any in a spin-off whose new contract isn't in force.
 - A move never displaces the new company's own contacts. It fills places even if that company's contract isn't in force.
 - A ticket that stays remains open with the old company, and doesn't follow the person's later moves from other companies.
+- A repeat of a move under its idempotency key gets 409 `already_done` in place of the first reply, if that was over 1 MiB.
 - A move is refused if `hold_back` lists a ticket that it wouldn't affect.
 - A move or a verification of a large domain holds up everyone's writes while it's saved, for up to two minutes, and reads go on. One that follows another may first wait four times as long as that took. If saving takes over two minutes, it may be refused with 503 until the desk is quiet. Any request may take ten minutes.

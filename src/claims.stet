@@ -22,7 +22,7 @@ pub fn add_routes(edit router: http.Router<Credential>) {
   router.change("POST /claims/:id/reject", reject)
 }
 
-// This bounds what a company can store without an agent's help.
+// This bounds the claims that a company can store without an agent's help.
 const max_pending_claims = 1000
 
 type Status = pending | verified | rejected

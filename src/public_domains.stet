@@ -18,7 +18,7 @@ pub fn add_routes(edit router: http.Router<Credential>) {
 // ## The rule
 
 pub fn check_claimable(edit tx: Tx, domain: Domain) {
-  if is_registry(domain)
+  if is_registry(domain.name)
       or is_public(domain, tx.all<Domain>("select name from {access.public_domains()}")) {
     fail error.new(
       422,
@@ -44,16 +44,22 @@ fn is_public(domain: Domain, listed: [Domain]) -> Bool {
   listed.any(public => public.covers(domain) or domain.covers(public))
 }
 
-// Unrelated companies register names below these. Such a name can be claimed, but not the suffix.
-const registries: Str = """
-  ac.uk co.uk gov.uk ltd.uk me.uk net.uk org.uk plc.uk sch.uk com.au edu.au gov.au net.au org.au
-  ac.nz co.nz govt.nz net.nz org.nz ac.jp co.jp go.jp ne.jp or.jp ac.kr co.kr go.kr or.kr
-  com.cn edu.cn gov.cn net.cn org.cn com.hk com.tw com.sg com.my com.ph com.vn co.id co.th
-  ac.in co.in gov.in net.in org.in com.pk ac.il co.il com.tr com.sa com.eg com.ng co.ke ac.za co.za
-  org.za com.br gov.br net.br org.br com.ar com.co com.mx gob.mx com.pe com.pl com.ua co.at
+const sectors: Str = "ac co com edu gov net org"
+
+const other_registries: Str = """
+  ltd.uk me.uk plc.uk sch.uk govt.nz go.jp ne.jp or.jp go.kr or.kr gob.mx onmicrosoft.com
   """
 
-fn is_registry(domain: Domain) -> Bool { registries.words().has(domain.name) }
+// Unrelated companies register names below these. Such a name can be claimed, but not the suffix.
+fn is_registry(name: Str) -> Bool {
+  (label, rest) = name.cut('.')
+  (rest is some(top) and is_country(top) and sectors.words().has(label))
+    or other_registries.words().has(name)
+}
+
+fn is_country(label: Str) -> Bool {
+  label.size == 2 and label.bytes.all(byte => byte.is_letter())
+}
 
 // ## The list
 
@@ -65,7 +71,7 @@ fn list_public_domains(_: Agent, edit tx: Tx, paging: Paging) -> Page<PublicDoma
 
 // The database refuses one that overlaps a verified domain.
 fn add_public_domain(agent: Agent, edit tx: Tx, domain: Domain) {
-  if is_registry(domain) {
+  if is_registry(domain.name) {
     fail error.new(422, "That would shut out every company below it.", code: "registry")
   }
 

@@ -45,3 +45,23 @@ test "a company can have its own name below a suffix, or one that only contains 
     expect company_of(add_person("z@rival.onmicrosoft.com")) is none
   })
 }
+
+test "a provider's domain can't be claimed in any country, whatever an agent does to the list" {
+  names = """
+    hotmail.com.au outlook.com.br gmx.fr yahoo.com.mx live.com.au aol.co.uk outlook.jp yandex.kz
+    yahoo.com.es HOTMAIL.NL. mail.gmx.fr bk.ru tutamail.com
+    """
+
+  with_server(() => {
+    acme = add_company("Acme")
+    for name in names.words() {
+      expect refusal(file_claim(agent(), acme, name)) == "422 public_domain"
+    }
+
+    expect agent().get("/claims").int_at("items.size") == 0
+
+    expect agent().put("/public-domains/gmx.fr", "").status() == 204
+    expect agent().delete("/public-domains/gmx.fr").status() == 204
+    expect refusal(file_claim(agent(), acme, "gmx.fr")) == "422 public_domain"
+  })
+}

@@ -26,6 +26,24 @@ fn Suffix.domain(self) -> Text {
   }
 }
 
+type Provider = aol | gmx | hotmail | live | outlook | yahoo | yandex
+type Irregular = me_uk | govt_nz | ne_jp | or_kr | gob_mx
+
+type Public =
+  | in_country(Provider, Country)
+  | in_sector(Provider, Sector, Country)
+  | in_irregular(Provider, Irregular)
+
+fn Public.domain(self) -> Text {
+  match self {
+    :in_country(provider, country) => "{provider}.{country.code()}"
+    :in_sector(provider, sector, country) => "{provider}.{sector}.{country.code()}"
+    :in_irregular(provider, suffix) => "{provider}.{suffix.name.replace("_", ".")}"
+  }
+}
+
+type Depth = Int where 0 <= it <= 2
+
 const acme = 1
 const globex = 2
 
@@ -56,5 +74,31 @@ test "no company gets a suffix, and each can have its own name below it" (suffix
     give_domain(acme, "acme.{name}")
     expect company_of(add_person("ann@acme.{name}")) == acme
     expect company_of(add_person("bo@rival.{name}")) is none
+  })
+}
+
+test "no company gets a provider's domain, or a name below it" (public: Public, depth: Depth) {
+  name = "{"mail.".repeat(depth)}{public.domain()}"
+  with_old_database([pending(globex, name)], () => {
+    expect agent().put("/public-domains/{name}", "").status() == 204
+    _ = agent().delete("/public-domains/{name}")  // This is refused if it's built in.
+    expect_nobody_gets(name)
+
+    give_domain(acme, "not{public.domain()}")
+    give_domain(acme, "{name}.acme.com")
+  })
+}
+
+test "a domain that's newly built in stays public, even if an agent had added it" {
+  name = each("bk.ru", "tutamail.com")
+  var rows: List<Sql> = [pending(globex, name)]
+  if each(false, true) {
+    rows.push("insert into public_domain (name) values ({name})")
+  }
+
+  with_old_database(rows, () => {
+    expect agent().delete("/public-domains/{name}").status() == 409
+    expect_nobody_gets(name)
+    expect refusal(file_claim(agent(), acme, "mail.{name}")) == "422 public_domain"
   })
 }

@@ -1,7 +1,6 @@
 # Notes
 
 ## Open questions
-- **Who keeps the list of public domains complete?** SPEC.md says that they can never be claimed, but not which they are. The built-in list has about a hundred, and lacks others such as hotmail.com.au, outlook.com.br and gmx.fr. Until an agent adds one, a company can claim it, and gets its users if an agent verifies that. Agents can't add a suffix without shutting out the companies below it. The alternative is to load published lists, and keep them current.
 - **May a large move hold up the whole desk's writes?** Here it does, for about 10 s at 100,000 people, since it could otherwise never finish during working hours. The alternatives are to make such moves at night, or to lock just the companies involved, which means redesigning every write.
 - **Should a move need its preview's fingerprint?** Here it's optional, and a null counts as none. So a script whose preview failed can send null, and the move goes ahead unseen.
 - **How many tickets must a move be able to hold back?** The limit on a body leaves room for about 8,000 with seven-digit numbers, and a longer list gets 413. The alternatives are a larger limit, or a way to hold back all of them.
@@ -26,6 +25,7 @@
 - Addresses and domains are ASCII, and are kept in lower case with no final dot. An international domain is written in punycode.
 - A verified domain covers every name below it.
 - A registry's suffix can't be claimed or added to the public domains, though a name below it can. It's ac, co, com, edu, gov, net or org followed only by a last label of two letters, or else ltd.uk, me.uk, plc.uk, sch.uk, govt.nz, go.jp, ne.jp, or.jp, go.kr, or.kr, gob.mx or onmicrosoft.com.
+- Besides the listed domains, a name is public if it's aol, gmx, hotmail, live, outlook, yahoo or yandex, followed only by a last label of two letters or a registry's suffix that ends in one. The list doesn't show those, and no agent can make one claimable.
 - Agents can add public domains, unless one overlaps a verified domain. They can't remove the built-in ones.
 - Several companies may claim one domain, and a claim's reply doesn't say whether another has it. A company may have 1,000 claims pending.
 - Agents check a claim outside this service. It looks nothing up in the DNS.

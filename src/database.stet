@@ -219,5 +219,24 @@ pub Migrations is db.Schema {
           check (name ~ '^[a-z0-9-]+([.][a-z0-9-]+)+$')
         """,
     ).ignorable(),
+    // A company may have verified a domain before it was built in, and has it until it's released.
+    db_rules.on_insert(
+      "added_public_domain_is_not_verified",
+      "public_domain",
+      """
+        new.is_built_in or not exists (select 1 from domain
+          where '.' || new.name like '%.' || name or name like '%.' || new.name)
+        """,
+      message: "A company has verified that domain, or one above or below it.",
+    ).ignorable(),
+    db_rules.drop("public_domain_is_not_verified").ignorable(),
+    // An agent may have added these, and a row can't be updated.
+    db.step(
+      "build_in_bk_and_tutamail",
+      """
+        delete from public_domain where name in ('bk.ru', 'tutamail.com');
+        insert into public_domain (name, is_built_in) values ('bk.ru', true), ('tutamail.com', true)
+        """,
+    ),
   ]
 }

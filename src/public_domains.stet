@@ -19,6 +19,7 @@ pub fn add_routes(edit router: http.Router<Credential>) {
 
 pub fn check_claimable(edit tx: Tx, domain: Domain) {
   if is_registry(domain.name)
+      or is_within_provider(domain)
       or is_public(domain, tx.all<Domain>("select name from {access.public_domains()}")) {
     fail error.new(
       422,
@@ -42,6 +43,23 @@ fn is_public(domain: Domain, listed: [Domain]) -> Bool {
   }
 
   listed.any(public => public.covers(domain) or domain.covers(public))
+}
+
+// The names above a provider's needn't be tested here, since each is a registry's or one label.
+fn is_within_provider(domain: Domain) -> Bool {
+  claim result == any outer: Text { is_within(domain.name, outer) and is_provider(outer) }
+
+  domain.enclosing().any(name => is_provider(name))
+}
+
+// These have a domain in too many countries to list.
+const providers: Str = "aol gmx hotmail live outlook yahoo yandex"
+
+// Whether it's a provider's name and then only a country's ending, as gmx.fr and live.com.au are.
+fn is_provider(name: Str) -> Bool {
+  (label, some(ending)) = name.cut('.') else return false
+  (_, some(top)) = name.cut_last('.') else return false
+  providers.words().has(label) and is_country(top) and (ending == top or is_registry(ending))
 }
 
 const sectors: Str = "ac co com edu gov net org"

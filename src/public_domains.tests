@@ -25,3 +25,13 @@ test "a name that only looks like a suffix isn't one" {
     each("telecom.es", "com.com", "co.x", "co.a1", "co.acme.es", "me.es", "notonmicrosoft.com")
   )
 }
+
+test "a provider's name is only public just before a country's ending" {
+  expect is_within_provider(domain(each("gmx.fr", "live.co", "a.b.aol.co.ug", "yahoo.ltd.uk")))
+
+  others = """
+    gmx.org gmx.a1 gmx.co.a1 gmx.acme.fr gmx.fr.com gmx.fr.de gmx.me.es gmx.co.uk.de
+    outlook.onmicrosoft.com acme.live acme.yandex
+    """
+  for name in others.words() { expect not is_within_provider(domain(name)) }
+}

@@ -6,7 +6,10 @@ import server/scenarios
 import server/test_db
 import ../database
 import ../main
-import ./desk { add_person, agent, company_of, file_claim, give_domain, refusal, verify }
+import ../names { domain }
+import ./desk {
+  add_person, agent, company_of, file_claim, give_domain, refusal, release, carry_out, verify,
+}
 
 with scenarios
 with Keys, KeyChecks = desk.fake_keys()
@@ -57,6 +60,17 @@ fn pending(company: Int, name: Str) -> Sql {
   "insert into claim (company_id, domain) values ({company}, {name})"
 }
 
+// The company has verified `name`, and someone there has joined it.
+fn verified(company: Int, name: Str) -> Sql {
+  email = "x@{name}"
+  enclosing = domain(name).enclosing()
+  """
+    with verified as (insert into domain values ({name}, {company}, now())),
+      x as (insert into person (email, name, company_id) values ({email}, 'X', {company}) returning id)
+    insert into person_domain select id, unnest({enclosing}::text[]) from x
+    """
+}
+
 // Expects the first claim to be a pending one on `name`.
 fn expect_nobody_gets(name: Str) {
   expect refusal(file_claim(agent(), acme, name)) == "422 public_domain"
@@ -100,5 +114,16 @@ test "a domain that's newly built in stays public, even if an agent had added it
     expect agent().delete("/public-domains/{name}").status() == 409
     expect_nobody_gets(name)
     expect refusal(file_claim(agent(), acme, "mail.{name}")) == "422 public_domain"
+  })
+}
+
+test "a name that was already verified stays, with its people, until it's released" {
+  name = each("hotmail.com.au", "com.es", "bk.ru", "mail.tutamail.com")
+  with_old_database([verified(acme, name)], () => {
+    expect company_of(1) == acme and company_of(add_person("y@{name}")) == acme
+
+    expect carry_out(release(name)).status() == 200
+    expect company_of(1) is none and company_of(2) is none
+    expect refusal(file_claim(agent(), acme, name)) == "422 public_domain"
   })
 }

@@ -8,7 +8,8 @@ import ../database
 import ../main
 import ../names { domain }
 import ./desk {
-  add_person, agent, company_of, file_claim, give_domain, refusal, release, carry_out, verify,
+  acquisition, add_person, agent, carry_out, company_of, file_claim, give_domain, preview, refusal,
+  release, verify,
 }
 
 with scenarios
@@ -125,5 +126,30 @@ test "a name that was already verified stays, with its people, until it's releas
     expect carry_out(release(name)).status() == 200
     expect company_of(1) is none and company_of(2) is none
     expect refusal(file_claim(agent(), acme, name)) == "422 public_domain"
+  })
+}
+
+test "an old claim can only be rejected, and an old public domain can only be released" {
+  with_old_database([verified(acme, "hotmail.com.au"), pending(globex, "com.es")], () => {
+    expect company_of(1) == acme
+    expect refusal(verify(1)) == "422 public_domain"
+    expect agent().post("/claims/1/reject", "").status() == 200
+
+    deal = acquisition("hotmail.com.au", globex)
+    expect refusal(preview(deal)) == "422 public_domain"
+    expect refusal(carry_out(deal)) == "422 public_domain"
+
+    expect carry_out(release("hotmail.com.au")).status() == 200
+    expect company_of(1) is none
+  })
+}
+
+test "a release doesn't pass a public domain to the company that has a name above it" {
+  with_old_database([verified(acme, "yahoo.com.es"), verified(globex, "com.es")], () => {
+    expect refusal(carry_out(release("yahoo.com.es"))) == "422 public_domain"
+    expect company_of(1) == acme
+
+    for name in ["com.es", "yahoo.com.es"] { expect carry_out(release(name)).status() == 200 }
+    expect company_of(1) is none
   })
 }

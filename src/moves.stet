@@ -16,6 +16,7 @@ import ./membership { Person }
 import ./names { Domain, Email }
 import ./people
 import ./planning { Kind, Move }
+import ./public_domains
 import ./tickets
 
 pub fn add_routes(edit router: http.Router<Credential>) {
@@ -127,6 +128,11 @@ fn preview(agent: Agent, edit tx: Tx, request: Request) -> Outcome {
   // A ticket that the agent holds back never follows.
   claim if succeeds {
     every id in request.hold_back { not result.tickets_following.has(id) }
+  }
+
+  // Another company is only ever offered a domain that it could claim.
+  claim if succeeds and result.to_company_id is some(company) and company != result.from_company_id {
+    public_domains.check_claimable(_, result.domain) returned _
   }
 
   old_company = giver(agent, edit tx, request)

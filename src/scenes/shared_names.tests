@@ -9,7 +9,7 @@ import ../main
 import ../names { domain }
 import ./desk {
   acquisition, add_person, agent, carry_out, company_of, file_claim, give_domain, preview, refusal,
-  release, verify,
+  release, spin_off, verify,
 }
 
 with scenarios
@@ -129,6 +129,37 @@ test "a name that was already verified stays, with its people, until it's releas
   })
 }
 
+test "no other company gets a suffix that was already verified" (suffix: Suffix) {
+  name = suffix.domain()
+  with_old_database([verified(acme, name), pending(globex, name)], () => {
+    expect_stays_with_acme(name)
+
+    gus = add_person("gus@globex.{name}")
+    expect carry_out(spin_off("globex.{name}", globex)).status() == 200
+    expect company_of(gus) == globex and company_of(1) == acme
+  })
+}
+
+test "no other company gets a public domain that was already verified, or part of one" {
+  name = each("gmx.fr", "yahoo.com.es", "bk.ru")
+  asked = each("", "mail.") + name
+  with_old_database([verified(acme, name), pending(globex, asked)], () => {
+    expect_stays_with_acme(asked)
+  })
+}
+
+// Expects the first claim to be Globex's pending one on `name`.
+fn expect_stays_with_acme(name: Str) {
+  stored = test_db.read_rows()
+  expect refusal(verify(1)) == "422 public_domain"
+  for deal in [acquisition(name, globex), spin_off(name, globex)] {
+    expect refusal(preview(deal)) == "422 public_domain"
+    expect refusal(carry_out(deal)) == "422 public_domain"
+  }
+
+  expect test_db.read_rows() == stored
+}
+
 test "an old claim can only be rejected, and an old public domain can only be released" {
   with_old_database([verified(acme, "hotmail.com.au"), pending(globex, "com.es")], () => {
     expect company_of(1) == acme
@@ -151,5 +182,13 @@ test "a release doesn't pass a public domain to the company that has a name abov
 
     for name in ["com.es", "yahoo.com.es"] { expect carry_out(release(name)).status() == 200 }
     expect company_of(1) is none
+  })
+}
+
+test "a company's own public domains can be released in either order" {
+  names = each(["gmx.fr", "mail.gmx.fr"], ["mail.gmx.fr", "gmx.fr"])
+  with_old_database(names.map(name => verified(acme, name)), () => {
+    for name in names { expect carry_out(release(name)).status() == 200 }
+    expect company_of(1) is none and company_of(2) is none
   })
 }

@@ -13,7 +13,7 @@
 
 ## What must always hold
 1. I belong to the company with the most specific verified domain for my address, unless an agent has placed me by hand.
-2. No company can claim a public email domain, or get its users by claiming a name above or below it.
+2. No company can come by a public email domain or a registry's suffix, whether by a claim, a verification or a move. Nor can it get a public domain's users by taking a name above or below it. It can still claim its own name below a suffix, and a name that merely contains a provider's.
 3. A closed ticket never changes company, and no ticket is deleted. A company never sees a ticket that another one has, and who gets its places in a move tells it nothing of one.
 4. A company never has more named contacts than its contract allows, and they're all its own people.
 5. A preview changes nothing. A move happens all at once or not at all, and if I send the preview's fingerprint with it, it does just what the preview showed.
@@ -46,7 +46,7 @@
 ### Moves
 - A move is of one domain, which may be a subdomain that wasn't verified by itself. Domains below it that were verified separately stay where they are.
 - A move needs no claim. If the new company has one pending, it becomes verified.
-- A released domain's people fall to a verified domain above it, or to no company.
+- A released domain's people fall to a verified domain above it, or to no company. The release of a public domain is refused while that would pass it to another company, so the name above has to be released first.
 - Free places go first to former named contacts with an open ticket, then the other former contacts, then anyone else with an open ticket, and then the rest. A tie goes to whoever joined the directory first. A ticket only counts if it would follow them, so one that's held back doesn't, and nor does any in a spin-off whose new contract isn't in force.
 - A move never displaces the new company's own contacts. It fills places even if that company's contract isn't in force.
 - A ticket that stays remains open with the old company, and doesn't follow the person's later moves from other companies.

@@ -96,6 +96,9 @@ fn withdraw(user: User, edit tx: Tx, id: ClaimId) {
 // Verifying never takes anyone from another company. That takes a move, which has a preview.
 fn verify(agent: Agent, edit tx: Tx, id: ClaimId) -> Claim {
   pending = find_pending(agent.user, edit tx, id)
+
+  // This comes first, so that an agent isn't told to move a domain that can't be moved.
+  public_domains.check_claimable(edit tx, pending.domain)
   if domains.holder(agent, edit tx, pending.domain) is some(holder)
       and holder != pending.company_id {
     fail error.conflict(

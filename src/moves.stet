@@ -138,6 +138,12 @@ fn preview(agent: Agent, edit tx: Tx, request: Request) -> Outcome {
   old_company = giver(agent, edit tx, request)
   rehoming = people.rehoming(agent, edit tx, request.domain, request.to_company_id)
   new_company = rehoming.destination
+
+  // This covers a release too, which passes the domain to whoever has a name above it.
+  if new_company is some(company) and company != old_company {
+    public_domains.check_claimable(edit tx, request.domain)
+  }
+
   open_tickets = tickets.open_of(agent, edit tx, rehoming.people.map(person => person.id))
 
   move = Move {

@@ -238,5 +238,13 @@ pub Migrations is db.Schema {
         insert into public_domain (name, is_built_in) values ('bk.ru', true), ('tutamail.com', true)
         """,
     ),
+    // Agents could once list these suffixes, which shut out every company below them.
+    db.step(
+      "unlist_registries",
+      """
+        delete from public_domain
+        where (name ~ '^(ac|co|com|edu|gov|net|org)[.][a-z][a-z]$' or name = 'onmicrosoft.com')
+        """,
+    ),
   ]
 }

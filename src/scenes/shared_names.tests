@@ -61,6 +61,8 @@ fn pending(company: Int, name: Str) -> Sql {
   "insert into claim (company_id, domain) values ({company}, {name})"
 }
 
+fn listed(name: Str) -> Sql { "insert into public_domain (name) values ({name})" }
+
 // The company has verified `name`, and someone there has joined it.
 fn verified(company: Int, name: Str) -> Sql {
   email = "x@{name}"
@@ -107,9 +109,7 @@ test "no company gets a provider's domain, or a name below it" (public: Public, 
 test "a domain that's newly built in stays public, even if an agent had added it" {
   name = each("bk.ru", "tutamail.com")
   var rows: List<Sql> = [pending(globex, name)]
-  if each(false, true) {
-    rows.push("insert into public_domain (name) values ({name})")
-  }
+  if each(false, true) { rows.push(listed(name)) }
 
   with_old_database(rows, () => {
     expect agent().delete("/public-domains/{name}").status() == 409
@@ -190,5 +190,16 @@ test "a company's own public domains can be released in either order" {
   with_old_database(names.map(name => verified(acme, name)), () => {
     for name in names { expect carry_out(release(name)).status() == 200 }
     expect company_of(1) is none and company_of(2) is none
+  })
+}
+
+test "a suffix that an agent had made public no longer shuts out the companies below it" {
+  suffix = each("com.es", "gov.sg", "onmicrosoft.com")
+  names = [suffix, "isp.{suffix}", "telecom.es", "net.de.example"]
+  with_old_database(names.map(name => listed(name)), () => {
+    give_domain(acme, "acme.{suffix}")
+    for name in names {
+      expect refusal(file_claim(agent(), acme, name)) == "422 public_domain"
+    }
   })
 }

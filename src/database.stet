@@ -246,5 +246,15 @@ pub Migrations is db.Schema {
         where (name ~ '^(ac|co|com|edu|gov|net|org)[.][a-z][a-z]$' or name = 'onmicrosoft.com')
         """,
     ),
+    // This matches the same names as public_domains.is_within_provider.
+    db_rules.on_insert(
+      "verified_domain_is_not_a_provider",
+      "domain",
+      """
+        new.name !~ ('(^|[.])(aol|gmx|hotmail|live|outlook|yahoo|yandex)[.]'
+          || '(((ac|co|com|edu|gov|net|org)[.])?[a-z][a-z]'
+          || '|(ltd|me|plc|sch)[.]uk|govt[.]nz|(go|ne|or)[.]jp|(go|or)[.]kr|gob[.]mx)$')
+        """,
+    ),
   ]
 }

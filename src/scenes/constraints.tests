@@ -112,6 +112,21 @@ test "the database refuses another spelling of a domain" {
   })
 }
 
+test "the database refuses a provider's domain that isn't listed" {
+  with_server(() => {
+    _ = add_customer("acme.com", 1)
+    with db.Pool = db.new_pool(), db.Db = test_db.of_scene() {
+      for provider in "aol gmx hotmail live outlook yahoo yandex mail.gmx".words() {
+        for ending in "kz com.es co.ug me.uk govt.nz ne.jp or.kr gob.mx".words() {
+          name = "{provider}.{ending}"
+          expect refusal("insert into domain values ({name}, 1, now())")
+            .contains("verified_domain_is_not_a_provider")
+        }
+      }
+    }
+  })
+}
+
 fn refusal(statement: Sql) -> Text {
   db.transaction(tx => tx.execute(db.unchecked(statement))) catch e { return "{e.detail()}" }
   "it was saved"

@@ -1,12 +1,13 @@
 // What may happen between a preview and its move.
+import json
 import keys { KeyChecks }
 import tasks
 import server/scenarios { move_clock }
 import server/test_db
 import ./desk {
   Deal, acquisition, add_contact, add_customer, add_person, agent, appoint, carry_out, close,
-  give_domain, ids, open_ticket, place, preview, raise, refusal, set_contract, ticket_ids,
-  with_server,
+  company_of, give_domain, ids, open_ticket, place, preview, raise, refusal, set_contract,
+  ticket_ids, with_server,
 }
 
 with scenarios
@@ -109,4 +110,28 @@ test "a ticket that's raised during a previewed move is never handed over unseen
     expect ids(agent().get("/tickets?company_id={company}"))
       == [sale.ticket, replies[1].int_at("id")]
   })
+}
+
+test "a fingerprint may be left out, but may not be null" {
+  with_server(() => {
+    (acme, globex) = (add_customer("acme.com.es", 1), add_customer("globex.com", 1))
+    ann = add_person("ann@acme.com.es")
+    deal = acquisition("acme.com.es", globex)
+
+    for route in ["/moves", "/moves/preview"] {
+      reply = agent().post(route, with_field(deal, "fingerprint", "null"))
+      expect reply.status() == 400 and reply.text_at("field") == "fingerprint"
+    }
+
+    expect company_of(ann) == acme
+    expect agent().get("/domains?company_id={acme}").text_at("items.0.name") == "acme.com.es"
+
+    expect refusal(carry_out(Deal { ..copy deal, fingerprint: "" })) == "409 stale_preview"
+    expect carry_out(deal).status() == 200 and company_of(ann) == globex
+  })
+}
+
+// Returns the deal's JSON with one more field, whose value is JSON too.
+fn with_field(deal: Deal, name: Str, value: Str) -> Text {
+  "{json.encode(deal).trim_suffix("}")},{json.quote(name)}:{value}}"
 }

@@ -31,7 +31,9 @@ data Request is Json {
   kind: Kind,
   to_company_id: CompanyId? = none,  // A release has none.
   hold_back: List<TicketId> = [],  // Open tickets that have to stay with the old company.
-  fingerprint: Text? = none,  // A preview's. The move is refused if it would now do anything else.
+  // A preview's. The move is refused if it would now do anything else. It's only none if the field
+  // was left out, since a null is what a script sends when its preview failed.
+  fingerprint: Text?? = none,
 }
 
 data Named is Json { id: PersonId, email: Email }
@@ -62,7 +64,7 @@ fn carry_out(agent: Agent, edit tx: Tx, request: Request) -> Outcome {
   // It replies with a preview from its own transaction, which has the fingerprint that was sent.
   claim if succeeds {
     (last preview(_, _, request) returned shown and shown == result)
-      and (request.fingerprint is none or request.fingerprint == result.fingerprint)
+      and if request.fingerprint is some(sent) { sent == result.fingerprint }
   }
 
   // It saves just the people, contacts and tickets that the preview lists.
@@ -100,7 +102,7 @@ fn carry_out(agent: Agent, edit tx: Tx, request: Request) -> Outcome {
   ]
 
   outcome = preview(agent, edit tx, request)
-  if request.fingerprint is some(previewed) and previewed != outcome.fingerprint {
+  if request.fingerprint is some(some(previewed)) and previewed != outcome.fingerprint {
     fail error.conflict("Something has changed since that preview.", code: "stale_preview")
   }
 

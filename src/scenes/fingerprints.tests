@@ -131,7 +131,38 @@ test "a fingerprint may be left out, but may not be null" {
   })
 }
 
-// Returns the deal's JSON with one more field, whose value is JSON too.
+test "nothing that a failed script might send for a fingerprint or hold_back lets a move go ahead" {
+  with_server(() => {
+    sale = previewed_sale()
+    stored = test_db.read_rows()
+    for value in ["null", "false", "0", "\{}", "[null]"] {
+      for field in ["fingerprint", "hold_back"] {
+        reply = agent().post("/moves", with_field(sale.deal, field, value))
+        expect reply.status() == 400 and reply.text_at("field").starts_with(field)
+      }
+    }
+
+    for fingerprint in ["", " ", "null", "undefined"] {
+      expect refusal(carry_out(Deal { ..copy sale.deal, fingerprint })) == "409 stale_preview"
+    }
+
+    expect test_db.read_rows() == stored
+  })
+}
+
+test "a release's to_company_id may be null" {
+  with_server(() => {
+    _ = add_customer("acme.com", 1)
+    body = `{"domain":"acme.com","kind":"release","to_company_id":null}`
+    expect agent().post("/moves", body).status() == 200
+  })
+}
+
+// Returns a request with the deal's domain, kind and buyer, and one field whose value is any JSON.
 fn with_field(deal: Deal, name: Str, value: Str) -> Text {
-  "{json.encode(deal).trim_suffix("}")},{json.quote(name)}:{value}}"
+  terms = json.object().put("domain", deal.domain).put("kind", deal.kind)
+  terms
+    .put("to_company_id", deal.to_company_id)
+    .put(name, json.decode<json.RawJson>(value))
+    .finish()
 }

@@ -2,7 +2,6 @@
 
 ## Open questions
 - **May a large move hold up the whole desk's writes?** Here it does, for about 10 s at 100,000 people, since it could otherwise never finish during working hours. The alternatives are to make such moves at night, or to lock just the companies involved, which means redesigning every write.
-- **Should a move need its preview's fingerprint?** Here it's optional, and a null counts as none. So a script whose preview failed can send null, and the move goes ahead unseen.
 - **How many tickets must a move be able to hold back?** The limit on a body leaves room for about 8,000 with seven-digit numbers, and a longer list gets 413. The alternatives are a larger limit, or a way to hold back all of them.
 - **Should administrators have a rate limit?** They have none, and each write's idempotency key is stored for a day. So one who means harm can use disk space and slow the desk. A limit would also slow a company's honest scripts.
 - **May a company tell how busy the desk is?** Tickets, claims, people and companies are numbered in order across the whole desk. So gaps in a company's own numbers show how many others there are, though not whose or what they say. Hiding that takes random numbers and another order for lists, which would change the API, so it's left as it is.
@@ -16,7 +15,7 @@
 2. No company can come by a public email domain or a registry's suffix, whether by a claim, a verification or a move. Nor can it get a public domain's users by taking a name above or below it. It can still claim its own name below a suffix, and a name that merely contains a provider's.
 3. A closed ticket never changes company, and no ticket is deleted. A company never sees a ticket that another one has, and who gets its places in a move tells it nothing of one.
 4. A company never has more named contacts than its contract allows, and they're all its own people.
-5. A preview changes nothing. A move happens all at once or not at all, and if I send the preview's fingerprint with it, it does just what the preview showed.
+5. A preview changes nothing. A move happens all at once or not at all, and if I send a fingerprint field with it, it does just what that preview showed, or changes nothing.
 6. Someone who leaves a company stops being its administrator at that moment.
 7. Once my token is replaced or my account is removed, a request that was still arriving gets nothing.
 

@@ -137,6 +137,10 @@ fn preview(agent: Agent, edit tx: Tx, request: Request) -> Outcome {
     public_domains.check_claimable(_, result.domain) returned _
   }
 
+  if request.fingerprint is some(none) {
+    fail error.with_field(error.bad_request("It may be left out, but can't be null."), "fingerprint")
+  }
+
   old_company = giver(agent, edit tx, request)
   rehoming = people.rehoming(agent, edit tx, request.domain, request.to_company_id)
   new_company = rehoming.destination

@@ -17,6 +17,7 @@ type Company = Int where 1 <= it <= 3
 type Person = Int where 4 <= it <= 9
 type Places = Int where 0 <= it <= 3
 type Site = acme | eu | lab | globex | gmail
+type Shared = hotmail_com_au | mail_gmx_fr | bk_ru | com_es | onmicrosoft_com
 type Kind = acquisition | spin_off
 
 // A contract's first and last days, counted from the day that it's set.
@@ -49,6 +50,7 @@ fn date_of(day: Int) -> Text {
 
 type Action =
   | claim_and_verify(Site, Company)
+  | claim_shared(Shared, Company)
   | hand_over(Site, Kind, Company, holds_first_back: Bool)
   | release(Site)
   | place(Person, Company)
@@ -136,6 +138,9 @@ fn Model.act(edit self, action: Action) {
       expect_status(verify(filed.int_at("id")), is_free)
       expect_status(agent().delete("/claims/{filed.int_at("id")}"), not is_free)
       if is_free { @owners[site] = company }
+    }
+    :claim_shared(domain, company) => {
+      expect_status(file_claim(agent(), company, domain.name.replace("_", ".")), false, 422)
     }
     :hand_over(site, kind, company, holds_first_back) => {
       @hand_over(site, kind, company, holds_first_back)

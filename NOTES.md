@@ -1,15 +1,5 @@
 # Notes
 
-## Open questions
-- **May a large move hold up the whole desk's writes?** Here it does, for about 10 s at 100,000 people, since it could otherwise never finish during working hours. The alternatives are to make such moves at night, or to lock just the companies involved, which means redesigning every write.
-- **How many tickets must a move be able to hold back?** The limit on a body leaves room for about 8,000 with seven-digit numbers, and a longer list gets 413. The alternatives are a larger limit, or a way to hold back all of them.
-- **Should administrators have a rate limit?** They have none, and each write's idempotency key is stored for a day. So one who means harm can use disk space and slow the desk. A limit would also slow a company's honest scripts.
-- **May a company tell how busy the desk is?** Tickets, claims, people and companies are numbered in order across the whole desk. So gaps in a company's own numbers show how many others there are, though not whose or what they say. Hiding that takes random numbers and another order for lists, which would change the API, so it's left as it is.
-- **Where does a ticket end up if it follows a move and is closed later?** SPEC.md says that closed tickets stay with the company that raised them, and also that open ones may follow. Here a ticket stays for good with the company that has it when it's closed, since sending it back would show the old company the new one's work. It always records which company raised it.
-- **Which open tickets follow?** SPEC.md leaves that to the service. Here they all do in an acquisition. In a spin-off, only those of people who have support at the new company do. The agent can hold any back.
-- **What is it to have support?** Here it's to be a named contact of a company whose contract is in force. Other members have none.
-- **Who gets the free places in a move?** Here it's former named contacts first, and then the other people who move, until the places run out. So a move can use up places that the company was saving. The preview shows that.
-
 ## What must always hold
 1. I belong to the company with the most specific verified domain for my address, unless an agent has placed me by hand.
 2. No company can come by a public email domain or a registry's suffix, whether by a claim, a verification or a move. Nor can it get a public domain's users by taking a name above or below it. It can still claim its own name below a suffix, and a name that merely contains a provider's.
@@ -35,17 +25,22 @@
 - Someone who changes company stops being a named contact of the old one.
 - Only an acquisition or a spin-off fills places or brings tickets. A verification, a release or a placement by hand doesn't.
 - Account 1 signs in with ADMIN_TOKEN, and can't be removed or given another token.
+- Tickets, claims, people and companies are numbered in order across the whole desk. So gaps in a company's own numbers show how many others there are, but name nobody.
 - A name, a plan or a ticket's subject has up to 200 characters, and a request's body up to 64 KiB.
 
 ### Contracts and tickets
 - A company has one contract. Its first and last days both count, in UTC.
+- To have support is to be a named contact of a company whose contract is in force. Other members have none.
 - An allowance can't be cut below the number of named contacts. Remove some first.
 - Agents raise tickets, and only for people who have support. Closing one is final.
+- A ticket stays for good with the company that has it when it's closed, even if it followed a move there. It always records which company raised it.
 
 ### Moves
 - A move is of one domain, which may be a subdomain that wasn't verified by itself. Domains below it that were verified separately stay where they are.
 - A move needs no claim. If the new company has one pending, it becomes verified.
 - A released domain's people fall to a verified domain above it, or to no company. The release of a public domain is refused while that would pass it to another company, so the name above has to be released first.
+- In an acquisition, all the open tickets that the old company has from the people who move follow them. In a spin-off, only those of people who have support at the new company do. The agent can hold any back.
+- A move fills free places until they run out, even ones that the new company was saving.
 - Free places go first to former named contacts with an open ticket, then the other former contacts, then anyone else with an open ticket, and then the rest. A tie goes to whoever joined the directory first. A ticket only counts if it would follow them, so one that's held back doesn't, and nor does any in a spin-off whose new contract isn't in force.
 - A move never displaces the new company's own contacts. It fills places even if that company's contract isn't in force.
 - A ticket that stays remains open with the old company, and doesn't follow the person's later moves from other companies.

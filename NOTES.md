@@ -14,7 +14,7 @@
 - Addresses and domains are ASCII, and are kept in lower case with no final dot. An international domain is written in punycode.
 - A verified domain covers every name below it.
 - A registry's suffix can't be claimed or added to the public domains, though a name below it can. It's ac, co, com, edu, gov, net or org followed only by a last label of two letters, or else ltd.uk, me.uk, plc.uk, sch.uk, govt.nz, go.jp, ne.jp, or.jp, go.kr, or.kr, gob.mx or onmicrosoft.com.
-- Besides the listed domains, a name is public if it's aol, gmx, hotmail, live, outlook, yahoo or yandex, followed only by a last label of two letters or a registry's suffix that ends in one. The list doesn't show those, and no agent can make one claimable.
+- Besides the listed domains, a name is public if it's aol, gmx, hotmail, live, outlook, yahoo or yandex, followed only by a last label of two letters or a registry's suffix that ends in one. The list needn't show those, and no agent can make one claimable.
 - Agents can add public domains, unless one overlaps a verified domain. They can't remove the built-in ones.
 - Several companies may claim one domain, and a claim's reply doesn't say whether another has it. A company may have 1,000 claims pending.
 - Agents check a claim outside this service. It looks nothing up in the DNS.

@@ -30,7 +30,7 @@ data Request is Json {
   domain: Domain,
   kind: Kind,
   to_company_id: CompanyId? = none,  // A release has none.
-  hold_back: List<TicketId> = [],  // Open tickets that have to stay with the old company.
+  hold_back: List<TicketId> = [],    // Open tickets that have to stay with the old company.
   // A preview's. The move is refused if it would now do anything else. It's only none if the field
   // was left out, since a null is what a script sends when its preview failed.
   fingerprint: Text?? = none,
@@ -133,12 +133,17 @@ fn preview(agent: Agent, edit tx: Tx, request: Request) -> Outcome {
   }
 
   // Another company is only ever offered a domain that it could claim.
-  claim if succeeds and result.to_company_id is some(company) and company != result.from_company_id {
+  claim if succeeds
+      and result.to_company_id is some(company)
+      and company != result.from_company_id {
     public_domains.check_claimable(_, result.domain) returned _
   }
 
   if request.fingerprint is some(none) {
-    fail error.with_field(error.bad_request("It may be left out, but can't be null."), "fingerprint")
+    fail error.with_field(
+      error.bad_request("It may be left out, but can't be null."),
+      "fingerprint",
+    )
   }
 
   old_company = giver(agent, edit tx, request)

@@ -1,5 +1,8 @@
 # Notes
 
+## Open questions
+- Should `domains` with a public name that's nobody's, such as gmail.com, get 409 `not_verified` or 422 `public_domain`? The ticket for deals gives it both. It gets 409, as that name does in `domain`, and 422 is for a public name that the old company holds.
+
 ## What must always hold
 1. I belong to the company with the most specific verified domain for my address, unless an agent has placed me by hand.
 2. No company can come by a public email domain or a registry's suffix, whether by a claim, a verification or a move. Nor can it get a public domain's users by taking a name above or below it. It can still claim its own name below a suffix, and a name that merely contains a provider's.
@@ -8,6 +11,9 @@
 5. A preview changes nothing. A move happens all at once or not at all, and if I send a fingerprint field with it, it does just what that preview showed, or changes nothing.
 6. Someone who leaves a company stops being its administrator at that moment.
 7. Once my token is replaced or my account is removed, a request that was still arriving gets nothing.
+8. A deal moves just the people that it covers. It never takes a third company's people, domains or tickets, and the order of its lists makes no difference.
+9. Unless I choose the contacts, no former contact who moves is passed over for someone who wasn't one, whatever their domains. If I choose, exactly those people get places, within the allowance.
+10. Someone placed by hand only moves in a deal if I bring them or their whole company is bought.
 
 ## Other rules
 ### Domains
@@ -36,14 +42,19 @@
 - A ticket stays for good with the company that has it when it's closed, even if it followed a move there. It always records which company raised it.
 
 ### Moves
-- A move is of one domain, which may be a subdomain that wasn't verified by itself. Domains below it that were verified separately stay where they are.
+- A move is of one domain, of up to 100 that one company holds, or in an acquisition of a whole company. A release is of one domain.
+- A domain that a move names may be a subdomain that wasn't verified by itself. Domains below it that were verified separately stay where they are, unless they're in the deal too.
+- A company that's bought whole gives up all its verified domains and all its people. It keeps its contract, its claims and the tickets that don't follow.
+- Someone placed by hand who moves in a deal is then placed by hand in the new company, and otherwise counts like anyone who moves.
 - A move needs no claim. If the new company has one pending, it becomes verified.
 - A released domain's people fall to a verified domain above it, or to no company. The release of a public domain is refused while that would pass it to another company, so the name above has to be released first.
 - In an acquisition, all the open tickets that the old company has from the people who move follow them. In a spin-off, only those of people who have support at the new company do. The agent can hold any back.
-- A move fills free places until they run out, even ones that the new company was saving.
+- Unless the agent chooses the contacts, a move fills free places once, from everyone who moves, until they run out, even ones that the new company was saving.
+- If the agent chooses, the other places stay free, and one person may gain support while another loses it.
 - Free places go first to former named contacts with an open ticket, then the other former contacts, then anyone else with an open ticket, and then the rest. A tie goes to whoever joined the directory first. A ticket only counts if it would follow them, so one that's held back doesn't, and nor does any in a spin-off whose new contract isn't in force.
 - A move never displaces the new company's own contacts. It fills places even if that company's contract isn't in force.
 - A ticket that stays remains open with the old company, and doesn't follow the person's later moves from other companies.
 - A repeat of a move under its idempotency key gets 409 `already_done` in place of the first reply, if that was over 1 MiB.
 - A move is refused if `hold_back` lists a ticket that it wouldn't affect.
+- A move with several faults gets the first of 400, 404, `not_verified`, `already_there`, `mixed_companies`, `public_domain`, `not_placed`, `unaffected_person`, `not_enough_places`, `unaffected_ticket` and `stale_preview`.
 - A move or a verification of a large domain holds up everyone's writes while it's saved, for up to two minutes, and reads go on. One that follows another may first wait four times as long as that took. If saving takes over two minutes, it may be refused with 503 until the desk is quiet. Any request may take ten minutes.

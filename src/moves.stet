@@ -9,8 +9,8 @@ import server/http
 import server/row_ids
 import server/verbs { Verbs }
 import ./access { Agent, CompanyId, Credential, PersonId, TicketId }
-import ./companies
 import ./contracts
+import ./deals { Request }
 import ./domains
 import ./membership { Person }
 import ./names { Domain, Email }
@@ -24,16 +24,6 @@ pub fn add_routes(edit router: http.Router<Credential>) {
     group.query("POST /moves/preview", preview)
     group.change("POST /moves", carry_out)
   })
-}
-
-data Request is Json {
-  domain: Domain,
-  kind: Kind,
-  to_company_id: CompanyId? = none,  // A release has none.
-  hold_back: List<TicketId> = [],    // Open tickets that have to stay with the old company.
-  // A preview's. The move is refused if it would now do anything else. It's only none if the field
-  // was left out, since a null is what a script sends when its preview failed.
-  fingerprint: Text?? = none,
 }
 
 data Named is Json { id: PersonId, email: Email }
@@ -146,7 +136,7 @@ fn preview(agent: Agent, edit tx: Tx, request: Request) -> Outcome {
     )
   }
 
-  old_company = giver(agent, edit tx, request)
+  old_company = deals.giver(agent, edit tx, request)
   rehoming = people.rehoming(agent, edit tx, request.domain, request.to_company_id)
   new_company = rehoming.destination
 
@@ -243,31 +233,4 @@ spec fn lists(shown: [Named], persons: [Person]) -> Bool {
 
 fn named(persons: [Person]) -> List<Named> {
   persons.map(person => Named { id: person.id, email: person.email })
-}
-
-// Returns the company that gives the domain up, or refuses a request that isn't a move.
-fn giver(agent: Agent, edit tx: Tx, request: Request) -> CompanyId {
-  if (request.kind == :release) != (request.to_company_id is none) {
-    fail error.with_field(
-      error.bad_request("A release has no to_company_id, and any other move needs one."),
-      "to_company_id",
-    )
-  }
-
-  if request.to_company_id is some(id) { _ = companies.find(agent.user, edit tx, id) }
-
-  verified = domains.verified_over(agent, edit tx, [request.domain])
-  holder = if request.kind == :release {
-    verified.get(request.domain.name)
-  } else {
-    membership.company_of(verified, request.domain)
-  }
-
-  company =
-    holder else fail error.conflict("No company has verified that domain.", code: "not_verified")
-  if request.to_company_id == company {
-    fail error.conflict("That domain is the company's already.", code: "already_there")
-  }
-
-  company
 }

@@ -43,7 +43,7 @@ data NewClaim is Json { domain: Domain }
 // nobody can find out who the vendor's customers are.
 fn add_claim(user: User, edit tx: Tx, company_id: CompanyId, new: NewClaim) -> Created<Claim> {
   _ = companies.find(user, edit tx, company_id)
-  public_domains.check_claimable(edit tx, new.domain)
+  public_domains.check_claimable(edit tx, [new.domain])
 
   owned = tx.one<Domain>("""
     select name from {access.domains_of(user)} where name = {new.domain} and company_id = {company_id}
@@ -98,7 +98,7 @@ fn verify(agent: Agent, edit tx: Tx, id: ClaimId) -> Claim {
   pending = find_pending(agent.user, edit tx, id)
 
   // This comes first, so that an agent isn't told to move a domain that can't be moved.
-  public_domains.check_claimable(edit tx, pending.domain)
+  public_domains.check_claimable(edit tx, [pending.domain])
   if domains.holder(agent, edit tx, pending.domain) is some(holder)
       and holder != pending.company_id {
     fail error.conflict(
@@ -107,8 +107,8 @@ fn verify(agent: Agent, edit tx: Tx, id: ClaimId) -> Claim {
     )
   }
 
-  joining = people.rehoming(agent, edit tx, pending.domain, pending.company_id).people
-  domains.assign(agent, edit tx, pending.domain, pending.company_id)
+  joining = people.rehoming(agent, edit tx, [pending.domain], pending.company_id).people
+  domains.assign(agent, edit tx, [pending.domain], pending.company_id)
   people.rehome(agent, edit tx, joining.map(person => person.id), pending.company_id)
   Claim { ..pending, status: :verified }
 }

@@ -39,20 +39,20 @@ pub fn holder(agent: Agent, edit tx: Tx, domain: Domain) -> CompanyId? {
   membership.company_of(verified_over(agent, edit tx, [domain]), domain)
 }
 
-// Makes `domain` the company's, and settles its claim on it, if it has one.
-pub fn assign(agent: Agent, edit tx: Tx, domain: Domain, company_id: CompanyId) {
+// Makes `domains` the company's, and settles any claims that it has on them.
+pub fn assign(agent: Agent, edit tx: Tx, domains: [Domain], company_id: CompanyId) {
   // The database doesn't know the registries' suffixes, so only this check keeps them out.
-  claim before Db.write() { public_domains.check_claimable(_, domain) returned _ }
+  claim before Db.write() { public_domains.check_claimable(_, domains) returned _ }
 
-  public_domains.check_claimable(edit tx, domain)
+  public_domains.check_claimable(edit tx, domains)
   tx.execute("""
     insert into {access.domains(agent)} (name, company_id, verified_at)
-    values ({domain}, {company_id}, now())
+    select unnest({domains}::text[]), {company_id}, now()
     on conflict (name) do update set company_id = excluded.company_id, verified_at = now()
     """)
   tx.execute("""
     update {access.claims(agent)} set status = 'verified'
-    where company_id = {company_id} and domain = {domain} and status = 'pending'
+    where company_id = {company_id} and domain = any({domains}) and status = 'pending'
     """)
 }
 

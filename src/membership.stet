@@ -47,32 +47,38 @@ pub data Person {
 pub Person is Json { writes_null = true }
 pub Person is Row
 
-// Returns `verified` as it would be if `domain` were `holder`'s, or nobody's.
-fn with_holder(take verified: Verified, domain: Domain, holder: CompanyId?) -> Verified {
-  claim result.get(domain.name) == holder
+// Returns `verified` as it would be if `domains` were `holder`'s, or nobody's.
+fn with_holder(verified: Verified, domains: [Domain], holder: CompanyId?) -> Verified {
+  claim every domain in domains { result.get(domain.name) == holder }
   claim every other: Text {
-    if other != domain.name { result.get(other) == (old verified).get(other) }
+    if every domain in domains { other != domain.name } { result.get(other) == verified.get(other) }
   }
 
-  if holder is some(company) {
-    verified[domain.name] = company
-  } else {
-    _ = verified.swap_remove(domain.name)
+  var after = copy verified
+  for domain in domains {
+    if holder is some(company) {
+      after[domain.name] = company
+    } else {
+      _ = after.swap_remove(domain.name)
+    }
   }
 
-  verified
+  after
 }
 
-// When one domain changes hands, all who change company go to the same one.
+// When domains change hands together, all who change company go to the same one.
 pub data Rehoming { destination: CompanyId?, people: List<Person> }
 
-// Returns which of `people` change company if `domain` becomes `holder`'s, or nobody's.
+// Returns which of `people` change company if `domains` become `holder`'s, or nobody's.
 pub fn rehoming(
   verified: Verified,
-  domain: Domain,
+  domains: [Domain],
   holder: CompanyId?,
   people: [Person],
 ) -> Rehoming {
+  // If several were released, their people could fall to different companies.
+  require holder is not none or domains.size == 1
+
   claim if holder is not none { result.destination == holder }
   claim every person in result.people {
     people.has(person) and not person.is_placed_by_hand and person.company_id != result.destination
@@ -82,22 +88,24 @@ pub fn rehoming(
   claim every person in people {
     if not person.is_placed_by_hand
         and person.company_id == company_of(verified, person.email.domain) {
-      company_of(with_holder(verified, domain, holder), person.email.domain)
+      company_of(with_holder(verified, domains, holder), person.email.domain)
         == if result.people.has(person) { result.destination } else { person.company_id }
     }
   }
 
-  // It only takes people from within the domain, and from the company that had it. So verifying a
-  // domain that nobody had takes nobody from a company.
+  // It only takes people from within one of the domains, and from the company that had it. So
+  // verifying a domain that nobody had takes nobody from a company.
   claim every person in result.people {
     if person.company_id == company_of(verified, person.email.domain) {
-      is_within(person.email.domain.name, domain.name)
-        and person.company_id == company_of(verified, domain)
+      any domain in domains {
+        is_within(person.email.domain.name, domain.name)
+          and person.company_id == company_of(verified, domain)
+      }
     }
   }
 
-  after = with_holder(verified, domain, holder)
-  destination = company_of(after, domain)
+  after = with_holder(verified, domains, holder)
+  destination = holder else company_of(after, domains[0])
   Rehoming {
     destination,
     people: people.filter(person => {

@@ -1,4 +1,4 @@
-import ./names { domain }
+import ./names { Email, domain }
 
 const acme = CompanyId(1)
 const labs = CompanyId(2)
@@ -22,4 +22,30 @@ test "a name that only looks alike belongs to nobody" {
 
 test "a placement by hand beats every domain" {
   expect company_of(both(), domain(each("labs.acme.com", "gmail.com")), acme) == acme
+}
+
+fn member(id: Int, address: Str, company_id: CompanyId) -> Person {
+  Person {
+    id: PersonId(id),
+    email: Email.read(address) else panic("it's well formed"),
+    name: "Someone",
+    company_id,
+    is_placed_by_hand: false,
+    is_named_contact: false,
+    is_administrator: false,
+  }
+}
+
+test "domains that change hands together leave a verified one between them alone" {
+  people = [
+    member(1, "ann@acme.com", acme),
+    member(2, "bo@labs.acme.com", labs),
+    member(3, "cy@eu.labs.acme.com", labs),
+    member(4, "di@eu.acme.com", acme),
+  ]
+
+  var sold = ["acme.com", "eu.acme.com", "eu.labs.acme.com"].map(name => domain(name))
+  if each(false, true) { sold.reverse() }
+  expect rehoming(both(), sold, CompanyId(3), people).people.map(person => person.id.value)
+    == [1, 3, 4]
 }

@@ -97,7 +97,7 @@ fn carry_out(agent: Agent, edit tx: Tx, request: Request) -> Outcome {
   }
 
   if request.to_company_id is some(company) {
-    domains.assign(agent, edit tx, request.domain, company)
+    domains.assign(agent, edit tx, [request.domain], company)
   } else {
     domains.release(agent, edit tx, request.domain)
   }
@@ -126,7 +126,7 @@ fn preview(agent: Agent, edit tx: Tx, request: Request) -> Outcome {
   claim if succeeds
       and result.to_company_id is some(company)
       and company != result.from_company_id {
-    public_domains.check_claimable(_, result.domain) returned _
+    public_domains.check_claimable(_, [result.domain]) returned _
   }
 
   if request.fingerprint is some(none) {
@@ -137,12 +137,12 @@ fn preview(agent: Agent, edit tx: Tx, request: Request) -> Outcome {
   }
 
   old_company = deals.giver(agent, edit tx, request)
-  rehoming = people.rehoming(agent, edit tx, request.domain, request.to_company_id)
+  rehoming = people.rehoming(agent, edit tx, [request.domain], request.to_company_id)
   new_company = rehoming.destination
 
   // This covers a release too, which passes the domain to whoever has a name above it.
   if new_company is some(company) and company != old_company {
-    public_domains.check_claimable(edit tx, request.domain)
+    public_domains.check_claimable(edit tx, [request.domain])
   }
 
   open_tickets = tickets.open_of(agent, edit tx, rehoming.people.map(person => person.id))

@@ -98,16 +98,15 @@ fn set_placement(agent: Agent, edit tx: Tx, person: Person, placement: CompanyId
   find(agent.user, edit tx, person.id)
 }
 
-// Returns who would change company if `domain` were `holder`'s, or nobody's. It changes nothing.
-pub fn rehoming(agent: Agent, edit tx: Tx, domain: Domain, holder: CompanyId?) -> Rehoming {
+// Returns who would change company if `moved` were `holder`'s, or nobody's. It changes nothing.
+pub fn rehoming(agent: Agent, edit tx: Tx, moved: [Domain], holder: CompanyId?) -> Rehoming {
   below = tx.all<Person>("""
     select * from {directory(agent.user)} person
-    where id in (select person_id from {access.person_domains(agent)} where domain = {domain})
+    where id in (select person_id from {access.person_domains(agent)} where domain = any({moved}))
     order by id
     """)
-  verified =
-    domains.verified_over(agent, edit tx, below.map(person => person.email.domain) + [domain])
-  membership.rehoming(verified, domain, holder, below)
+  verified = domains.verified_over(agent, edit tx, below.map(person => person.email.domain) + moved)
+  membership.rehoming(verified, moved, holder, below)
 }
 
 // Every change of company comes through here. It ends what the people had at the company they

@@ -17,15 +17,16 @@ pub fn add_routes(edit router: http.Router<Credential>) {
 
 // ## The rule
 
-pub fn check_claimable(edit tx: Tx, domain: Domain) {
-  if is_registry(domain.name)
-      or is_within_provider(domain)
-      or is_public(domain, tx.all<Domain>("select name from {access.public_domains()}")) {
-    fail error.new(
-      422,
-      "The public has addresses at that domain, so no company can have it.",
-      code: "public_domain",
-    )
+pub fn check_claimable(edit tx: Tx, domains: [Domain]) {
+  listed = tx.all<Domain>("select name from {access.public_domains()}")
+  for domain in domains {
+    if is_registry(domain.name) or is_within_provider(domain) or is_public(domain, listed) {
+      fail error.new(
+        422,
+        "The public has addresses at that domain, so no company can have it.",
+        code: "public_domain",
+      )
+    }
   }
 }
 

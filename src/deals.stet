@@ -9,39 +9,113 @@ import ./membership
 import ./names { Domain }
 import ./planning { Kind }
 
-pub data Request is Json {
-  domain: Domain,
+// ## The request
+
+type Domains = List<Domain>
+  where 1 <= it.size <= 100 and Set.of(it.map(domain => domain.text())).size == it.size,
+    "must have 1 to 100 different names"
+
+pub data Request {
+  // It has exactly one of these.
+  domain: Domain? = none,
+  domains: Domains? = none,
+
   kind: Kind,
-  to_company_id: CompanyId? = none,  // A release has none.
-  hold_back: List<TicketId> = [],    // Open tickets that have to stay with the old company.
+  to_company_id: CompanyId?? = none,  // In a release it's null or left out.
+  hold_back: List<TicketId> = [],     // Open tickets that have to stay with the old company.
   // A preview's. The move is refused if it would now do anything else. It's only none if the field
   // was left out, since a null is what a script sends when its preview failed.
   fingerprint: Text?? = none,
 }
 
-// Returns the company that gives the domain up, or refuses a request that isn't a move.
-pub fn giver(agent: Agent, edit tx: Tx, request: Request) -> CompanyId {
-  if (request.kind == :release) != (request.to_company_id is none) {
-    fail error.with_field(
-      error.bad_request("A release has no to_company_id, and any other move needs one."),
-      "to_company_id",
-    )
+pub Request is Json { null_is_none = false }
+
+// It's none in a release.
+pub fn Request.buyer(self) -> CompanyId? { try @to_company_id }
+
+// Fails with 400 if the fields don't go together.
+pub fn Request.check_fields(self) {
+  if @fingerprint is some(none) {
+    fail bad_field("fingerprint", "It may be left out, but can't be null.")
   }
 
-  if request.to_company_id is some(id) { _ = companies.find(agent.user, edit tx, id) }
+  subjects = sent([("domain", @domain is not none), ("domains", @domains is not none)])
+  if subjects.size != 1 {
+    fail bad_field(subjects.last() else "domain", "A move has exactly one of domain and domains.")
+  }
 
-  verified = domains.verified_over(agent, edit tx, [request.domain])
-  holder = if request.kind == :release {
-    verified.get(request.domain.name)
+  if @kind == :release and @domains is not none {
+    fail bad_field("domains", "A release can't have this field.")
+  }
+
+  if (@kind == :release) != (@buyer() is none) {
+    fail bad_field("to_company_id", "A release has no to_company_id, and any other move needs one.")
+  }
+}
+
+// Returns the names of those fields that are in the request.
+fn sent(fields: [(Str, Bool)]) -> List<Text> {
+  fields.filter(((_, is_sent)) => is_sent).map(((name, _)) => copy name)
+}
+
+fn bad_field(name: Str, message: error.Sentence) -> error.Error {
+  error.with_field(error.bad_request(message), name)
+}
+
+// ## What it covers
+
+pub data Scope {
+  old_company: CompanyId,
+  domains: List<Domain>,  // In ASCII order, whatever the request's was.
+}
+
+// Finds what the request covers, or refuses one that isn't a move.
+pub fn scope_of(agent: Agent, edit tx: Tx, request: Request) -> Scope {
+  if request.buyer() is some(id) { _ = companies.find(agent.user, edit tx, id) }
+
+  named = request.named_domains()
+  verified = domains.verified_over(agent, edit tx, named)
+  holders = named.map(domain => if request.kind == :release {
+    verified.get(domain.name)
   } else {
-    membership.company_of(verified, request.domain)
+    membership.company_of(verified, domain)
+  })
+
+  Scope { old_company: giver(holders, request.buyer()), domains: in_ascii_order(named) }
+}
+
+fn Request.named_domains(self) -> List<Domain> {
+  if @domain is some(domain) { [domain] } else { @domains else [] }
+}
+
+fn in_ascii_order(unsorted: [Domain]) -> List<Domain> {
+  unsorted.sorted_by(domain => domain.name[..])
+}
+
+// Returns the company that gives the domains up, given who holds each.
+fn giver(holders: [CompanyId?], buyer: CompanyId?) -> CompanyId {
+  require not holders.is_empty()
+
+  // It succeeds just when one company holds them all, and isn't the buyer.
+  claim if succeeds {
+    result != buyer and every holder in holders { holder == result }
   }
 
-  company =
-    holder else fail error.conflict("No company has verified that domain.", code: "not_verified")
-  if request.to_company_id == company {
+  claim succeeds == every holder in holders {
+    holder is not none and holder != buyer and holder == holders[0]
+  }
+
+  if holders.has(none) {
+    fail error.conflict("No company has verified that domain.", code: "not_verified")
+  }
+
+  if holders.has(buyer) {
     fail error.conflict("That domain is the company's already.", code: "already_there")
   }
 
-  company
+  if holders.any(holder => holder != holders[0]) {
+    fail error.conflict("Those domains aren't all one company's.", code: "mixed_companies")
+  }
+
+  holders[0] else panic("each domain has a holder")
 }

@@ -10,7 +10,7 @@ import server/row_ids
 import server/verbs { Verbs }
 import ./access { Agent, CompanyId, Credential, PersonId, TicketId }
 import ./contracts
-import ./deals { Request }
+import ./deals { Request, Scope }
 import ./domains
 import ./membership { Person }
 import ./names { Domain, Email }
@@ -29,7 +29,8 @@ pub fn add_routes(edit router: http.Router<Credential>) {
 data Named is Json { id: PersonId, email: Email }
 
 data Outcome {
-  domain: Domain,
+  domain: Domain?,  // The request's, if it had one.
+  domains: List<Domain>,
   kind: Kind,
   from_company_id: CompanyId,
   to_company_id: CompanyId?,
@@ -47,6 +48,7 @@ Outcome is Json { writes_null = true }
 
 Outcome is row_ids.Searchable {
   skip domain
+  skip domains
   skip fingerprint
 }
 
@@ -57,7 +59,11 @@ fn carry_out(agent: Agent, edit tx: Tx, request: Request) -> Outcome {
       and if request.fingerprint is some(sent) { sent == result.fingerprint }
   }
 
-  // It saves just the people, contacts and tickets that the preview lists.
+  // It saves just the domains, people, contacts and tickets that the preview lists.
+  claim before domains.assign(_, _, moved, company) {
+    last preview returned shown and moved == shown.domains and company == shown.to_company_id
+  }
+
   claim before people.rehome(_, _, ids, company) {
     last preview returned shown
       and ids == shown.rehomed.map(person => person.id)
@@ -96,10 +102,10 @@ fn carry_out(agent: Agent, edit tx: Tx, request: Request) -> Outcome {
     fail error.conflict("Something has changed since that preview.", code: "stale_preview")
   }
 
-  if request.to_company_id is some(company) {
-    domains.assign(agent, edit tx, [request.domain], company)
+  if request.buyer() is some(company) {
+    domains.assign(agent, edit tx, outcome.domains, company)
   } else {
-    domains.release(agent, edit tx, request.domain)
+    domains.release(agent, edit tx, request.domain else panic("a release is of one domain"))
   }
 
   people.rehome(agent, edit tx, outcome.rehomed.map(person => person.id), outcome.to_company_id)
@@ -126,23 +132,18 @@ fn preview(agent: Agent, edit tx: Tx, request: Request) -> Outcome {
   claim if succeeds
       and result.to_company_id is some(company)
       and company != result.from_company_id {
-    public_domains.check_claimable(_, [result.domain]) returned _
+    public_domains.check_claimable(_, result.domains) returned _
   }
 
-  if request.fingerprint is some(none) {
-    fail error.with_field(
-      error.bad_request("It may be left out, but can't be null."),
-      "fingerprint",
-    )
-  }
-
-  old_company = deals.giver(agent, edit tx, request)
-  rehoming = people.rehoming(agent, edit tx, [request.domain], request.to_company_id)
+  request.check_fields()
+  scope = deals.scope_of(agent, edit tx, request)
+  rehoming = people.rehoming(agent, edit tx, scope.domains, request.buyer())
+  old_company = scope.old_company
   new_company = rehoming.destination
 
   // This covers a release too, which passes the domain to whoever has a name above it.
   if new_company is some(company) and company != old_company {
-    public_domains.check_claimable(edit tx, [request.domain])
+    public_domains.check_claimable(edit tx, scope.domains)
   }
 
   open_tickets = tickets.open_of(agent, edit tx, rehoming.people.map(person => person.id))
@@ -159,10 +160,10 @@ fn preview(agent: Agent, edit tx: Tx, request: Request) -> Outcome {
     held_back: Set.of(request.hold_back),
   }
 
-  outcome_of(request.domain, new_company, move)
+  outcome_of(request.domain, scope, new_company, move)
 }
 
-fn outcome_of(domain: Domain, new_company: CompanyId?, move: Move) -> Outcome {
+fn outcome_of(domain: Domain?, scope: Scope, new_company: CompanyId?, move: Move) -> Outcome {
   // It's refused just when `hold_back` has something other than one of the old company's open
   // tickets, and otherwise each of those stays.
   claim succeeds == every id in move.held_back {
@@ -181,6 +182,7 @@ fn outcome_of(domain: Domain, new_company: CompanyId?, move: Move) -> Outcome {
   claim if succeeds {
     planned = planning.plan(move)
     result.to_company_id == new_company
+      and result.domains == scope.domains
       and lists(result.rehomed, move.people)
       and lists(result.named_contacts, planned.contacts)
       and lists(result.gain_support, planned.gaining)
@@ -209,6 +211,7 @@ fn outcome_of(domain: Domain, new_company: CompanyId?, move: Move) -> Outcome {
 
   var outcome = Outcome {
     domain,
+    domains: scope.domains,
     kind: move.kind,
     from_company_id: move.old_company,
     to_company_id: new_company,

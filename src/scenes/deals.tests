@@ -1,0 +1,171 @@
+// Deals of more than one domain. Each scene starts from the same desk, and Globex is the buyer.
+import json
+import keys { KeyChecks }
+import server/scenarios { Reply, TestClient }
+import server/test_db
+import ./desk {
+  add_company, add_person, agent, appoint, close, company_of, contacts, file_claim, give_domain,
+  ids, log_in, name_contact, open_ticket, place, refusal, set_contract, ticket_ids, with_server,
+}
+
+with scenarios
+with Keys, KeyChecks = desk.fake_keys()
+
+const acme = 1
+const globex = 2
+const initech = 3
+
+const sam = 1
+const tom = 2
+const ann = 3
+const uwe = 4
+const eva = 5
+const con = 6
+const lee = 7
+const ida = 8
+const pat = 9
+
+const addresses: Str = """
+  sam@acme.com tom@acme.com ann@acme.com uwe@acme.de eva@acme.de con@gmail.com lee@lab.acme.com
+  ida@ops.acme.com pat@acme.de
+  """
+
+// The scene is given Con's client.
+fn with_desk(scene: fn(TestClient)) {
+  with_server(() => {
+    for name in ["Acme", "Globex", "Initech"] { _ = add_company(name) }
+    for company in [acme, globex] { expect set_contract(company, 4).status() == 204 }
+    give_domain(initech, "ops.acme.com")
+    for domain in ["lab.acme.com", "acme.de", "acme.com"] { give_domain(acme, domain) }
+
+    for address in addresses.words() { _ = add_person(address) }
+    expect place(con, acme).status() == 200 and place(pat, initech).status() == 200
+    for contact in [ann, uwe, eva, con] {
+      expect name_contact(agent(), acme, contact).status() == 204
+      _ = open_ticket(contact)
+    }
+
+    expect close(1).status() == 200
+    scene(log_in("con", appoint(con, acme).int_at("id")))
+  })
+}
+
+const both: Str = `"domains": ["ACME.DE.", "acme.com"]`
+
+fn body(fields: Str, kind: Str = "acquisition") -> Text {
+  buyer = if kind == "release" { "" } else { ", \"to_company_id\": {globex}" }
+  "\{{fields}, \"kind\": \"{kind}\"{buyer}}"
+}
+
+fn preview(fields: Str) -> Reply { agent().post("/moves/preview", body(fields)) }
+
+// Expects the preview to change nothing, and the move to give the same reply.
+fn move(fields: Str, kind: Str = "acquisition") -> Reply {
+  stored = test_db.read_rows()
+  shown = agent().post("/moves/preview", body(fields, kind))
+  expect shown.status() == 200 and test_db.read_rows() == stored
+  expect agent().post("/moves", body(fields, kind)).body == shown.body
+  shown
+}
+
+// Expects both routes to refuse it alike and change nothing. Returns the status and the code, or
+// for a 400, the field.
+fn refused(fields: Str, kind: Str = "acquisition") -> Text {
+  stored = test_db.read_rows()
+  answers = ["/moves/preview", "/moves"].map(route => {
+    reply = agent().post(route, body(fields, kind))
+    if reply.status() == 400 { "400 {reply.text_at("field")}" } else { refusal(reply) }
+  })
+
+  expect answers[0] == answers[1] and test_db.read_rows() == stored
+  answers[0]
+}
+
+fn people_of(company: Int) -> List<Int> { ids(agent().get("/people?company_id={company}")) }
+fn tickets_of(company: Int) -> List<Int> { ids(agent().get("/tickets?company_id={company}")) }
+
+fn domains_of(company: Int) -> List<Text> {
+  reply = agent().get("/domains?company_id={company}")
+  List.filled_by(reply.int_at("items.size"), i => reply.text_at("items.{i}.name"))
+}
+
+fn sites(count: Int) -> Text {
+  `"domains": ` + json.encode(List.filled_by(count, n => "site{n}.acme.com"))
+}
+
+// ## Several domains
+
+test "places are filled once, from the people at all the domains" {
+  with_desk(_ => {
+    other_way = preview(`"domains": ["acme.com", "ACME.DE."]`)
+    done = move(both)
+    expect done.body == other_way.body
+    expect done.json_at("domain") == "null" and done.json_at("domains") == `["acme.com","acme.de"]`
+    expect ids(done, "rehomed") == [sam, tom, ann, uwe, eva]
+    expect ids(done, "named_contacts") == [uwe, eva, ann, sam]
+    expect ids(done, "gain_support") == [sam] and ids(done, "lose_support").is_empty()
+    expect ticket_ids(done, "tickets_following") == [2, 3] and tickets_of(globex) == [2, 3]
+
+    expect people_of(acme) == [con, lee] and people_of(initech) == [ida, pat]
+    expect domains_of(globex) == ["acme.com", "acme.de"] and domains_of(acme) == ["lab.acme.com"]
+    expect contacts(globex) == [sam, ann, uwe, eva]
+  })
+}
+
+test "one name may be below another, verified or not, and the buyer's claims are settled" {
+  with_desk(_ => {
+    for domain in ["acme.com", "eu.acme.com"] {
+      expect file_claim(agent(), globex, domain).status() == 201
+    }
+
+    unsold = file_claim(agent(), globex, "acme.de").int_at("id")
+    done = move(`"domains": ["lab.acme.com", "eu.acme.com", "eu-west.acme.com", "acme.com"]`)
+    expect done.json_at("domains") == `["acme.com","eu-west.acme.com","eu.acme.com","lab.acme.com"]`
+    expect ids(done, "rehomed") == [sam, tom, ann, lee] and domains_of(globex).size == 4
+    expect ids(agent().get("/claims?status=pending")) == [unsold]
+  })
+}
+
+test "one company has to hold all the domains" {
+  with_desk(_ => {
+    give_domain(globex, "globex.com")
+    var names: List<Text> = ["acme.de"]
+    for (name, code) in [
+      ("ops.acme.com", "mixed_companies"),
+      ("globex.com", "already_there"),
+      ("nobody.org", "not_verified"),
+    ] {
+      names.push(name)
+      for order in [copy names, names.reversed()] {
+        expect refused(`"domains": ` + json.encode(order)) == "409 {code}"
+      }
+    }
+
+    expect refused(`"domains": ["acme.de", "ops.acme.com", "nobody.org"]`) == "409 not_verified"
+    expect refused(`"domains": ["acme.com", "eu.ops.acme.com"]`) == "409 mixed_companies"
+    expect refused(`"domains": ["acme.com", "gmail.com"]`) == "409 not_verified"
+  })
+}
+
+test "a deal names 1 to 100 different domains, in one field" {
+  with_desk(_ => {
+    expect refused(`"hold_back": []`) == "400 domain"
+    expect refused(`"domain": null, ` + both) == "400 domain"
+    expect refused(`"domain": "nobody.org", ` + both) == "400 domains"
+    expect refused(`"domain": "acme.de", "domains": null`) == "400 domains"
+    expect refused(`"domains": []`) == "400 domains"
+    expect refused(`"domains": ["acme.de", "ACME.DE."]`) == "400 domains"
+    expect refused(`"domains": ["acme.de", null]`) == "400 domains[1]"
+    expect refused(both, "release") == "400 domains"
+    expect refused(sites(101)) == "400 domains"
+    expect move(sites(100)).int_at("domains.size") == 100
+  })
+}
+
+test "a move of one domain lists it in both fields" {
+  kind = each("acquisition", "spin_off", "release")
+  with_desk(_ => {
+    done = move(`"domain": "ACME.DE"`, kind)
+    expect done.text_at("domain") == "acme.de" and done.json_at("domains") == `["acme.de"]`
+  })
+}

@@ -56,5 +56,5 @@
 - A ticket that stays remains open with the old company, and doesn't follow the person's later moves from other companies.
 - A repeat of a move under its idempotency key gets 409 `already_done` in place of the first reply, if that was over 1 MiB.
 - A move is refused if `hold_back` lists a ticket that it wouldn't affect.
-- A move with several faults gets the first of 400, 404, `not_verified`, `already_there`, `mixed_companies`, `public_domain`, `not_placed`, `unaffected_person`, `not_enough_places`, `unaffected_ticket` and `stale_preview`.
+- A move with several faults gets the first of 400, 404, `not_verified`, `already_there`, `mixed_companies`, `not_placed`, `public_domain`, `unaffected_person`, `not_enough_places`, `unaffected_ticket` and `stale_preview`.
 - A move or a verification of a large domain holds up everyone's writes while it's saved, for up to two minutes, and reads go on. One that follows another may first wait four times as long as that took. If saving takes over two minutes, it may be refused with 503 until the desk is quiet. Any request may take ten minutes.

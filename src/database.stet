@@ -256,5 +256,13 @@ pub Migrations is db.Schema {
           || '|(ltd|me|plc|sch)[.]uk|govt[.]nz|(go|ne|or)[.]jp|(go|or)[.]kr|gob[.]mx)$')
         """,
     ),
+    // Every move lists these people, and a small one shouldn't have to read its whole company.
+    db.step(
+      "index_placed_people",
+      """
+        create index concurrently if not exists placed_by_company on person (company_id, id)
+        where is_placed_by_hand
+        """,
+    ),
   ]
 }

@@ -2,11 +2,12 @@
 import error
 import json { Json }
 import server/db { Tx }
-import ./access { Agent, CompanyId, TicketId }
+import ./access { Agent, CompanyId, PersonId, TicketId }
 import ./companies
 import ./domains
-import ./membership
+import ./membership { Person }
 import ./names { Domain }
+import ./people
 import ./planning { Kind }
 
 // ## The request
@@ -15,6 +16,8 @@ type Domains = List<Domain>
   where 1 <= it.size <= 100 and Set.of(it.map(domain => domain.text())).size == it.size,
     "must have 1 to 100 different names"
 
+type PersonIds = List<PersonId> where Set.of(it).size == it.size, "can't list anyone twice"
+
 pub data Request {
   // It has exactly one of these.
   domain: Domain? = none,
@@ -22,7 +25,8 @@ pub data Request {
 
   kind: Kind,
   to_company_id: CompanyId?? = none,  // In a release it's null or left out.
-  hold_back: List<TicketId> = [],     // Open tickets that have to stay with the old company.
+  bring: PersonIds? = none,  // People who were placed by hand in the old company, and go too.
+  hold_back: List<TicketId> = [],  // Open tickets that have to stay with the old company.
   // A preview's. The move is refused if it would now do anything else. It's only none if the field
   // was left out, since a null is what a script sends when its preview failed.
   fingerprint: Text?? = none,
@@ -44,8 +48,9 @@ pub fn Request.check_fields(self) {
     fail bad_field(subjects.last() else "domain", "A move has exactly one of domain and domains.")
   }
 
-  if @kind == :release and @domains is not none {
-    fail bad_field("domains", "A release can't have this field.")
+  deal_fields = sent([("domains", @domains is not none), ("bring", @bring is not none)])
+  if @kind == :release and deal_fields.first() is some(name) {
+    fail bad_field(name, "A release can't have this field.")
   }
 
   if (@kind == :release) != (@buyer() is none) {
@@ -66,7 +71,9 @@ fn bad_field(name: Str, message: error.Sentence) -> error.Error {
 
 pub data Scope {
   old_company: CompanyId,
-  domains: List<Domain>,  // In ASCII order, whatever the request's was.
+  domains: List<Domain>,   // In ASCII order, whatever the request's was.
+  brought: Set<PersonId>,  // Those who were placed by hand in the old company, and move.
+  placed_staying: List<Person>,
 }
 
 // Finds what the request covers, or refuses one that isn't a move.
@@ -81,15 +88,30 @@ pub fn scope_of(agent: Agent, edit tx: Tx, request: Request) -> Scope {
     membership.company_of(verified, domain)
   })
 
-  Scope { old_company: giver(holders, request.buyer()), domains: in_ascii_order(named) }
+  old_company = giver(holders, request.buyer())
+  request.scope(old_company, named, people.placed_in(agent, edit tx, old_company))
+}
+
+// `placed` has everyone who was placed by hand in the old company.
+fn Request.scope(self, old_company: CompanyId, moved: [Domain], placed: [Person]) -> Scope {
+  brought = Set.of(@bring else [])
+  if not Set.of(placed.map(person => person.id)).has_all(brought) {
+    fail error.conflict(
+      "Someone in bring wasn't placed by hand in the old company.",
+      code: "not_placed",
+    )
+  }
+
+  Scope {
+    old_company,
+    domains: moved.sorted_by(domain => domain.name[..]),
+    brought,
+    placed_staying: placed.filter(person => not brought.has(person.id)),
+  }
 }
 
 fn Request.named_domains(self) -> List<Domain> {
   if @domain is some(domain) { [domain] } else { @domains else [] }
-}
-
-fn in_ascii_order(unsorted: [Domain]) -> List<Domain> {
-  unsorted.sorted_by(domain => domain.name[..])
 }
 
 // Returns the company that gives the domains up, given who holds each.

@@ -69,19 +69,28 @@ fn with_holder(verified: Verified, domains: [Domain], holder: CompanyId?) -> Ver
 // When domains change hands together, all who change company go to the same one.
 pub data Rehoming { destination: CompanyId?, people: List<Person> }
 
-// Returns which of `people` change company if `domains` become `holder`'s, or nobody's.
+// Returns which of `people` change company if `domains` become `holder`'s, or nobody's. `brought`
+// has those who were placed by hand and go too.
 pub fn rehoming(
   verified: Verified,
   domains: [Domain],
   holder: CompanyId?,
   people: [Person],
+  brought: Set<PersonId> = Set(),
 ) -> Rehoming {
   // If several were released, their people could fall to different companies.
   require holder is not none or domains.size == 1
 
   claim if holder is not none { result.destination == holder }
   claim every person in result.people {
-    people.has(person) and not person.is_placed_by_hand and person.company_id != result.destination
+    people.has(person) and person.company_id != result.destination
+  }
+
+  // Someone who was placed by hand elsewhere moves just if they're brought, whatever their address.
+  claim every person in people {
+    if person.is_placed_by_hand and person.company_id != result.destination {
+      result.people.has(person) == brought.has(person.id)
+    }
   }
 
   // Whoever was in the right company still is.
@@ -93,10 +102,11 @@ pub fn rehoming(
     }
   }
 
-  // It only takes people from within one of the domains, and from the company that had it. So
+  // It only takes the others from within one of the domains, and from the company that had it. So
   // verifying a domain that nobody had takes nobody from a company.
   claim every person in result.people {
-    if person.company_id == company_of(verified, person.email.domain) {
+    if not person.is_placed_by_hand
+        and person.company_id == company_of(verified, person.email.domain) {
       any domain in domains {
         is_within(person.email.domain.name, domain.name)
           and person.company_id == company_of(verified, domain)
@@ -109,9 +119,12 @@ pub fn rehoming(
   Rehoming {
     destination,
     people: people.filter(person => {
-      not person.is_placed_by_hand
-        and person.company_id != destination
-        and company_of(after, person.email.domain) == destination
+      person.company_id != destination
+        and if person.is_placed_by_hand {
+          brought.has(person.id)
+        } else {
+          company_of(after, person.email.domain) == destination
+        }
     }),
   }
 }

@@ -35,6 +35,7 @@ data Outcome {
   from_company_id: CompanyId,
   to_company_id: CompanyId?,
   rehomed: List<Named>,
+  placed_staying: List<Named>,
   named_contacts: List<Named>,
   gain_support: List<Named>,
   lose_support: List<Named>,
@@ -137,7 +138,7 @@ fn preview(agent: Agent, edit tx: Tx, request: Request) -> Outcome {
 
   request.check_fields()
   scope = deals.scope_of(agent, edit tx, request)
-  rehoming = people.rehoming(agent, edit tx, scope.domains, request.buyer())
+  rehoming = people.rehoming(agent, edit tx, scope.domains, request.buyer(), scope.brought)
   old_company = scope.old_company
   new_company = rehoming.destination
 
@@ -184,6 +185,7 @@ fn outcome_of(domain: Domain?, scope: Scope, new_company: CompanyId?, move: Move
     result.to_company_id == new_company
       and result.domains == scope.domains
       and lists(result.rehomed, move.people)
+      and lists(result.placed_staying, scope.placed_staying)
       and lists(result.named_contacts, planned.contacts)
       and lists(result.gain_support, planned.gaining)
       and lists(result.lose_support, planned.losing)
@@ -216,6 +218,7 @@ fn outcome_of(domain: Domain?, scope: Scope, new_company: CompanyId?, move: Move
     from_company_id: move.old_company,
     to_company_id: new_company,
     rehomed: named(move.people),
+    placed_staying: named(scope.placed_staying),
     named_contacts: named(plan.contacts),
     gain_support: named(plan.gaining),
     lose_support: named(plan.losing),

@@ -98,24 +98,43 @@ fn set_placement(agent: Agent, edit tx: Tx, person: Person, placement: CompanyId
   find(agent.user, edit tx, person.id)
 }
 
-// Returns who would change company if `moved` were `holder`'s, or nobody's. It changes nothing.
-pub fn rehoming(agent: Agent, edit tx: Tx, moved: [Domain], holder: CompanyId?) -> Rehoming {
-  below = tx.all<Person>("""
+// Returns those who were placed by hand in the company, in order of joining.
+pub fn placed_in(agent: Agent, edit tx: Tx, company_id: CompanyId) -> List<Person> {
+  tx.all<Person>("""
     select * from {directory(agent.user)} person
-    where id in (select person_id from {access.person_domains(agent)} where domain = any({moved}))
+    where company_id = {company_id} and is_placed_by_hand order by id
+    """)
+}
+
+// Returns who would change company if `moved` were `holder`'s, or nobody's, and those in `brought`
+// went too. It changes nothing.
+pub fn rehoming(
+  agent: Agent,
+  edit tx: Tx,
+  moved: [Domain],
+  holder: CompanyId?,
+  brought: Set<PersonId> = Set(),
+) -> Rehoming {
+  candidates = tx.all<Person>("""
+    select * from {directory(agent.user)} person
+    where id in (
+      select person_id from {access.person_domains(agent)} where domain = any({moved})
+      union all select unnest({brought.keys()}::bigint[]))
     order by id
     """)
-  verified = domains.verified_over(agent, edit tx, below.map(person => person.email.domain) + moved)
-  membership.rehoming(verified, moved, holder, below)
+  verified =
+    domains.verified_over(agent, edit tx, candidates.map(person => person.email.domain) + moved)
+  membership.rehoming(verified, moved, holder, candidates, brought)
 }
 
 // Every change of company comes through here. It ends what the people had at the company they
-// leave.
+// leave. Whoever was placed by hand is then placed in the new one, if there is one.
 pub fn rehome(agent: Agent, edit tx: Tx, ids: [PersonId], company_id: CompanyId?) {
   tx.execute("delete from {access.accounts(agent)} where person_id = any({ids})")
   tx.execute("delete from {access.contacts_of(agent.user)} where person_id = any({ids})")
   tx.execute("""
-    update {access.people(agent)} set company_id = {company_id}, is_placed_by_hand = false
+    update {access.people(agent)}
+    set company_id = {company_id}, is_placed_by_hand = is_placed_by_hand and {company_id is not none}
     where id = any({ids})
     """)
 }

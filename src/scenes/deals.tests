@@ -89,6 +89,10 @@ fn domains_of(company: Int) -> List<Text> {
   List.filled_by(reply.int_at("items.size"), i => reply.text_at("items.{i}.name"))
 }
 
+fn is_placed(person: Int) -> Bool {
+  agent().get("/people/{person}").json_at("is_placed_by_hand") == "true"
+}
+
 fn sites(count: Int) -> Text {
   `"domains": ` + json.encode(List.filled_by(count, n => "site{n}.acme.com"))
 }
@@ -105,6 +109,7 @@ test "places are filled once, from the people at all the domains" {
     expect ids(done, "named_contacts") == [uwe, eva, ann, sam]
     expect ids(done, "gain_support") == [sam] and ids(done, "lose_support").is_empty()
     expect ticket_ids(done, "tickets_following") == [2, 3] and tickets_of(globex) == [2, 3]
+    expect done.json_at("placed_staying") == `[{"id":6,"email":"con@gmail.com"}]`
 
     expect people_of(acme) == [con, lee] and people_of(initech) == [ida, pat]
     expect domains_of(globex) == ["acme.com", "acme.de"] and domains_of(acme) == ["lab.acme.com"]
@@ -167,5 +172,54 @@ test "a move of one domain lists it in both fields" {
   with_desk(_ => {
     done = move(`"domain": "ACME.DE"`, kind)
     expect done.text_at("domain") == "acme.de" and done.json_at("domains") == `["acme.de"]`
+  })
+}
+
+// ## People who were placed by hand
+
+test "someone who is brought counts like anyone who moves, and is still placed by hand" {
+  with_desk(administrator => {
+    done = move(both + `, "bring": [6]`)
+    expect ids(done, "rehomed") == [sam, tom, ann, uwe, eva, con]
+    expect ids(done, "named_contacts") == [uwe, eva, con, ann]
+    expect ids(done, "gain_support").is_empty() and ids(done, "lose_support").is_empty()
+    expect ticket_ids(done, "tickets_following") == [2, 3, 4]
+    expect ids(done, "placed_staying").is_empty() and ids(done, "lose_administration") == [con]
+
+    expect administrator.get("/tickets").status() == 401
+    expect people_of(globex).filter(person => is_placed(person)) == [con]
+
+    expect agent().delete("/people/{con}/placement").status() == 200
+    expect company_of(con) is none and not is_placed(con)
+  })
+}
+
+test "someone placed by hand at a domain that moves goes once if brought, and otherwise stays" {
+  kind = each("acquisition", "spin_off")
+  with_desk(_ => {
+    for person in [eva, uwe, sam] { expect place(person, acme).status() == 200 }
+    done = move(`"domain": "acme.de", "bring": [5, 1]`, kind)
+    expect ids(done, "rehomed") == [sam, eva] and ids(done, "placed_staying") == [uwe, con]
+    expect people_of(globex) == [sam, eva] and is_placed(sam) and is_placed(eva)
+  })
+}
+
+test "a release lists those who stay too" {
+  with_desk(_ => {
+    expect ids(move(`"domain": "acme.de"`, "release"), "placed_staying") == [con]
+  })
+}
+
+test "only those who were placed by hand in the old company can be brought" {
+  with_desk(_ => {
+    expect place(tom, globex).status() == 200
+    for stranger in [lee, pat, 99, sam, tom] {
+      expect refused("{both}, \"bring\": [{stranger}]") == "409 not_placed"
+      expect refused("{both}, \"bring\": [{con}, {stranger}]") == "409 not_placed"
+    }
+
+    expect refused(`"domain": "nobody.org", "bring": null`) == "400 bring"
+    expect refused(`"domain": "nobody.org", "bring": [6, 6]`) == "400 bring"
+    expect refused(`"domain": "nobody.org", "bring": []`, "release") == "400 bring"
   })
 }

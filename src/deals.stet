@@ -22,6 +22,7 @@ pub data Request {
   // It has exactly one of these.
   domain: Domain? = none,
   domains: Domains? = none,
+  from_company_id: CompanyId? = none,  // A company that's bought whole.
 
   kind: Kind,
   to_company_id: CompanyId?? = none,  // In a release it's null or left out.
@@ -43,9 +44,26 @@ pub fn Request.check_fields(self) {
     fail bad_field("fingerprint", "It may be left out, but can't be null.")
   }
 
-  subjects = sent([("domain", @domain is not none), ("domains", @domains is not none)])
+  subjects = sent([
+    ("domain", @domain is not none),
+    ("domains", @domains is not none),
+    ("from_company_id", @from_company_id is not none),
+  ])
   if subjects.size != 1 {
-    fail bad_field(subjects.last() else "domain", "A move has exactly one of domain and domains.")
+    fail bad_field(
+      subjects.last() else "domain",
+      "A move has exactly one of domain, domains and from_company_id.",
+    )
+  }
+
+  if @from_company_id is not none {
+    if @kind != :acquisition {
+      fail bad_field("from_company_id", "Only an acquisition takes a whole company.")
+    }
+
+    if @bring is not none {
+      fail bad_field("bring", "A whole company brings all its people.")
+    }
   }
 
   deal_fields = sent([("domains", @domains is not none), ("bring", @bring is not none)])
@@ -80,6 +98,20 @@ pub data Scope {
 pub fn scope_of(agent: Agent, edit tx: Tx, request: Request) -> Scope {
   if request.buyer() is some(id) { _ = companies.find(agent.user, edit tx, id) }
 
+  (old_company, moved) = company_and_domains(agent, edit tx, request)
+  request.scope(old_company, moved, people.placed_in(agent, edit tx, old_company))
+}
+
+fn company_and_domains(agent: Agent, edit tx: Tx, request: Request) -> (CompanyId, List<Domain>) {
+  if request.from_company_id is some(id) {
+    _ = companies.find(agent.user, edit tx, id)
+    if request.buyer() == id {
+      fail error.conflict("A company can't buy itself.", code: "already_there")
+    }
+
+    return (id, domains.verified_by(agent, edit tx, id))
+  }
+
   named = request.named_domains()
   verified = domains.verified_over(agent, edit tx, named)
   holders = named.map(domain => if request.kind == :release {
@@ -88,14 +120,14 @@ pub fn scope_of(agent: Agent, edit tx: Tx, request: Request) -> Scope {
     membership.company_of(verified, domain)
   })
 
-  old_company = giver(holders, request.buyer())
-  request.scope(old_company, named, people.placed_in(agent, edit tx, old_company))
+  (giver(holders, request.buyer()), named)
 }
 
 // `placed` has everyone who was placed by hand in the old company.
 fn Request.scope(self, old_company: CompanyId, moved: [Domain], placed: [Person]) -> Scope {
-  brought = Set.of(@bring else [])
-  if not Set.of(placed.map(person => person.id)).has_all(brought) {
+  placed_ids = Set.of(placed.map(person => person.id))
+  brought = if @from_company_id is none { Set.of(@bring else []) } else { copy placed_ids }
+  if not placed_ids.has_all(brought) {
     fail error.conflict(
       "Someone in bring wasn't placed by hand in the old company.",
       code: "not_placed",

@@ -39,6 +39,10 @@ pub fn holder(agent: Agent, edit tx: Tx, domain: Domain) -> CompanyId? {
   membership.company_of(verified_over(agent, edit tx, [domain]), domain)
 }
 
+pub fn verified_by(agent: Agent, edit tx: Tx, company_id: CompanyId) -> List<Domain> {
+  tx.all<Domain>("select name from {access.domains(agent)} where company_id = {company_id}")
+}
+
 // Makes `domains` the company's, and settles any claims that it has on them.
 pub fn assign(agent: Agent, edit tx: Tx, domains: [Domain], company_id: CompanyId) {
   // The database doesn't know the registries' suffixes, so only this check keeps them out.

@@ -74,11 +74,21 @@ fn refused(fields: Str, kind: Str = "acquisition") -> Text {
   stored = test_db.read_rows()
   answers = ["/moves/preview", "/moves"].map(route => {
     reply = agent().post(route, body(fields, kind))
-    if reply.status() == 400 { "400 {reply.text_at("field")}" } else { refusal(reply) }
+    match reply.status() {
+      400 => "400 {reply.text_at("field")}"
+      404 => "404"
+      else => refusal(reply)
+    }
   })
 
   expect answers[0] == answers[1] and test_db.read_rows() == stored
   answers[0]
+}
+
+fn expect_stale(fields: Str, shown: Reply) {
+  stored = test_db.read_rows()
+  reply = agent().post("/moves", body(fields + `, "fingerprint": ` + shown.json_at("fingerprint")))
+  expect refusal(reply) == "409 stale_preview" and test_db.read_rows() == stored
 }
 
 fn people_of(company: Int) -> List<Int> { ids(agent().get("/people?company_id={company}")) }
@@ -221,5 +231,81 @@ test "only those who were placed by hand in the old company can be brought" {
     expect refused(`"domain": "nobody.org", "bring": null`) == "400 bring"
     expect refused(`"domain": "nobody.org", "bring": [6, 6]`) == "400 bring"
     expect refused(`"domain": "nobody.org", "bring": []`, "release") == "400 bring"
+  })
+}
+
+// ## A whole company
+
+const whole: Str = `"from_company_id": 1`
+
+test "a company that's bought gives up its domains and people, and keeps the rest" {
+  with_desk(_ => {
+    pending = file_claim(agent(), acme, "acme.org").int_at("id")
+    done = move(whole + `, "hold_back": [2]`)
+    expect done.json_at("domain") == "null"
+    expect done.json_at("domains") == `["acme.com","acme.de","lab.acme.com"]`
+    expect ids(done, "rehomed") == [sam, tom, ann, uwe, eva, con, lee]
+    expect ids(done, "named_contacts") == [eva, con, ann, uwe]
+    expect ticket_ids(done, "tickets_following") == [3, 4]
+    expect ticket_ids(done, "tickets_staying") == [2] and ids(done, "placed_staying").is_empty()
+
+    expect people_of(acme).is_empty() and domains_of(acme).is_empty() and tickets_of(acme) == [1, 2]
+    expect agent().get("/companies/{acme}/contract").int_at("allowance") == 4
+    expect ids(agent().get("/claims?company_id={acme}&status=pending")) == [pending]
+    expect domains_of(initech) == ["ops.acme.com"] and people_of(initech) == [ida, pat]
+    expect people_of(globex).filter(person => is_placed(person)) == [con]
+  })
+}
+
+test "a company with no domains can be bought, even if it has no people" {
+  with_desk(_ => {
+    agency = add_company("Agency")
+    expect place(con, agency).status() == 200
+
+    // Con's ticket is with Acme, which is a third company here.
+    done = move("\"from_company_id\": {agency}")
+    expect done.json_at("domains") == "[]" and ids(done, "rehomed") == [con]
+    expect tickets_of(globex).is_empty()
+    expect ids(move("\"from_company_id\": {agency}"), "rehomed").is_empty()
+  })
+}
+
+test "a company with over 100 domains can be bought" {
+  with_desk(_ => {
+    sale = "\{{sites(100)}, \"kind\": \"spin_off\", \"to_company_id\": {initech}}"
+    expect agent().post("/moves", sale).status() == 200
+    expect move(`"from_company_id": 3`).int_at("domains.size") == 101
+    expect domains_of(initech).is_empty() and people_of(globex) == [ida, pat]
+  })
+}
+
+test "a company that's bought keeps the open tickets of those who had already left" {
+  with_desk(_ => {
+    expect place(uwe, globex).status() == 200 and place(eva, initech).status() == 200
+    expect ids(move(whole), "rehomed") == [sam, tom, ann, con, lee]
+    expect tickets_of(acme) == [1, 2, 3]
+  })
+}
+
+test "a whole company only goes to another, in an acquisition that names nothing else" {
+  with_desk(_ => {
+    expect refused(`"from_company_id": 2`) == "409 already_there"
+    unknown = `"from_company_id": 99`
+    expect refused(unknown) == "404"
+
+    for kind in ["spin_off", "release"] { expect refused(unknown, kind) == "400 from_company_id" }
+    expect refused(whole + `, "bring": [6]`) == "400 bring"
+    expect refused(unknown + `, "bring": []`) == "400 bring"
+    expect refused(unknown + `, "domain": "acme.de"`) == "400 from_company_id"
+    expect refused("{unknown}, {both}") == "400 from_company_id"
+    expect refused(both + `, "from_company_id": null`) == "400 from_company_id"
+  })
+}
+
+test "a domain that's verified after a company's preview stops the move" {
+  with_desk(_ => {
+    shown = preview(whole)
+    give_domain(acme, "acme.fr")
+    expect_stale(whole, shown)
   })
 }

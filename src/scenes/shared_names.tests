@@ -8,8 +8,8 @@ import ../database
 import ../main
 import ../names { domain }
 import ./desk {
-  acquisition, add_person, agent, carry_out, company_of, file_claim, give_domain, preview, refusal,
-  release, spin_off, verify,
+  acquisition, add_person, agent, carry_out, company_of, file_claim, give_domain, ids, preview,
+  refusal, release, spin_off, verify,
 }
 
 with scenarios
@@ -182,6 +182,23 @@ test "a release doesn't pass a public domain to the company that has a name abov
 
     for name in ["com.es", "yahoo.com.es"] { expect carry_out(release(name)).status() == 200 }
     expect company_of(1) is none
+  })
+}
+
+test "one public domain or suffix stops a whole deal, until it's released" {
+  name = each("gmx.fr", "bk.ru", "com.es")
+  subject = each(`"from_company_id":1`, "\"domains\":[\"acme.com\",\"{name}\",\"zenith.com\"]")
+  rows = [verified(acme, "acme.com"), verified(acme, name), verified(acme, "zenith.com")]
+  with_old_database(rows, () => {
+    terms = `"kind":"acquisition","to_company_id":2`
+    stored = test_db.read_rows()
+    for route in ["/moves/preview", "/moves"] {
+      expect refusal(agent().post(route, "\{{subject},{terms}}")) == "422 public_domain"
+    }
+
+    expect test_db.read_rows() == stored
+    expect carry_out(release(name)).status() == 200
+    expect ids(agent().post("/moves", "\{\"from_company_id\":1,{terms}}"), "rehomed") == [1, 3]
   })
 }
 

@@ -27,6 +27,7 @@ pub data Request {
   kind: Kind,
   to_company_id: CompanyId?? = none,  // In a release it's null or left out.
   bring: PersonIds? = none,  // People who were placed by hand in the old company, and go too.
+  contacts: PersonIds? = none,  // Just these people get places, whoever's turn it is.
   hold_back: List<TicketId> = [],  // Open tickets that have to stay with the old company.
   // A preview's. The move is refused if it would now do anything else. It's only none if the field
   // was left out, since a null is what a script sends when its preview failed.
@@ -66,7 +67,11 @@ pub fn Request.check_fields(self) {
     }
   }
 
-  deal_fields = sent([("domains", @domains is not none), ("bring", @bring is not none)])
+  deal_fields = sent([
+    ("domains", @domains is not none),
+    ("bring", @bring is not none),
+    ("contacts", @contacts is not none),
+  ])
   if @kind == :release and deal_fields.first() is some(name) {
     fail bad_field(name, "A release can't have this field.")
   }

@@ -159,20 +159,25 @@ fn preview(agent: Agent, edit tx: Tx, request: Request) -> Outcome {
     people: rehoming.people,
     tickets: open_tickets,
     held_back: Set.of(request.hold_back),
+    chosen: request.contacts.map(ids => Set.of(ids)),
   }
 
   outcome_of(request.domain, scope, new_company, move)
 }
 
 fn outcome_of(domain: Domain?, scope: Scope, new_company: CompanyId?, move: Move) -> Outcome {
+  require move.kind != :release or move.chosen is none
+
   // It's refused just when `hold_back` has something other than one of the old company's open
-  // tickets, and otherwise each of those stays.
-  claim succeeds == every id in move.held_back {
-    any ticket in move.tickets {
-      ticket.id == id and ticket.status == :open and ticket.company_id == move.old_company
-    }
+  // tickets, or `contacts` has someone who doesn't move or more people than there are free places.
+  claim succeeds == (holds_back_its_own(move) and chooses_what_fits(move))
+
+  // The new company stays within its allowance, whoever picks its contacts.
+  claim if succeeds {
+    move.taken_places + result.named_contacts.size <= (move.new_contract?.allowance else 0)
   }
 
+  // Each ticket that's held back stays.
   claim if succeeds {
     every id in move.held_back {
       result.tickets_staying.has(id) and not result.tickets_following.has(id)
@@ -201,6 +206,7 @@ fn outcome_of(domain: Domain?, scope: Scope, new_company: CompanyId?, move: Move
   }
 
   plan = planning.plan(move)
+  if move.chosen is some(chosen) { check_choice(chosen, plan.contacts, move.free_places()) }
   tickets_staying = plan.staying.map(ticket => ticket.id)
 
   // A mistyped number would otherwise let the ticket that was meant follow.
@@ -229,6 +235,34 @@ fn outcome_of(domain: Domain?, scope: Scope, new_company: CompanyId?, move: Move
 
   outcome.fingerprint = codec.hex(sha256.sha256(json.encode(outcome)))
   outcome
+}
+
+// `contacts` has those of the chosen people who move.
+fn check_choice(chosen: Set<PersonId>, contacts: [Person], free_places: Int) {
+  if not Set.of(contacts.map(person => person.id)).has_all(chosen) {
+    fail error.conflict("Someone in contacts doesn't move.", code: "unaffected_person")
+  }
+
+  if contacts.size > free_places {
+    fail error.conflict("The new company has too few free places.", code: "not_enough_places")
+  }
+}
+
+spec fn holds_back_its_own(move: Move) -> Bool {
+  every id in move.held_back {
+    any ticket in move.tickets {
+      ticket.id == id and ticket.status == :open and ticket.company_id == move.old_company
+    }
+  }
+}
+
+spec fn chooses_what_fits(move: Move) -> Bool {
+  chosen = move.chosen else return true
+  (every id in chosen {
+    any person in move.people { person.id == id }
+  })
+    and move.taken_places + move.people.count(person => chosen.has(person.id))
+      <= (move.new_contract?.allowance else 0)
 }
 
 spec fn lists(shown: [Named], persons: [Person]) -> Bool {

@@ -21,6 +21,7 @@ pub data Move {
   people: List<Person>,   // Those who change company, in the order that they joined the directory.
   tickets: List<Ticket>,  // Tickets that they raised.
   held_back: Set<TicketId>,
+  chosen: Set<PersonId>? = none,  // Who gets the places, if the agent has said.
 }
 
 pub data Plan {
@@ -74,17 +75,24 @@ pub fn plan(move: Move) -> Plan {
 
   // The free places are filled from the people who move, and no more than those.
   claim every contact in result.contacts { move.people.has(contact) }
-  claim if move.kind != :release and move.new_contract is some(terms) {
-    result.contacts.size == min(terms.allowance - move.taken_places, move.people.size)
-  } else {
-    result.contacts.is_empty()
+  claim if move.chosen is none {
+    if move.kind != :release and move.new_contract is some(terms) {
+      result.contacts.size == min(terms.allowance - move.taken_places, move.people.size)
+    } else {
+      result.contacts.is_empty()
+    }
+  }
+
+  // If the agent chooses, just those of them get places, in the order that they joined.
+  claim if move.chosen is some(ids) {
+    result.contacts == move.people.filter(person => ids.has(person.id))
   }
 
   // Nobody takes two places.
   claim if has_unique_ids(move.people) { has_unique_ids(result.contacts) }
 
-  // Nobody is passed over for someone whose turn comes later.
-  claim if is_in_joining_order(move.people) {
+  // Unless the agent chooses, nobody is passed over for someone whose turn comes later.
+  claim if move.chosen is none and is_in_joining_order(move.people) {
     every chosen in result.contacts {
       every other in move.people {
         if goes_before(other, move.is_waiting(other), chosen, move.is_waiting(chosen)) {
@@ -109,8 +117,10 @@ pub fn plan(move: Move) -> Plan {
         and not move.will_have_support(result.contacts, person.id))
   }
 
-  // Nobody's support is given to someone who had none.
-  claim if has_unique_ids(move.people) { result.gaining.is_empty() or result.losing.is_empty() }
+  // Only the agent's choice gives someone's support to a person who had none.
+  claim if move.chosen is none and has_unique_ids(move.people) {
+    result.gaining.is_empty() or result.losing.is_empty()
+  }
 
   // The new company never gets a closed ticket, a third company's, or one that was held back.
   claim every ticket in result.following {
@@ -154,7 +164,12 @@ pub fn plan(move: Move) -> Plan {
   )
   prove every person in move.people { waiting.has(person.id) == move.is_waiting(person) }
 
-  contacts = fill_places(move.people, waiting, move.free_places())
+  contacts = if move.chosen is some(ids) {
+    move.people.filter(person => ids.has(person.id))
+  } else {
+    fill_places(move.people, waiting, move.free_places())
+  }
+
   named = Set.of(contacts.map(person => person.id))
   prove every id: PersonId {
     named.has(id) == any contact in contacts { contact.id == id }
@@ -168,7 +183,10 @@ pub fn plan(move: Move) -> Plan {
   )
 
   // A gainer wasn't a contact if anyone had support, and so came after all who were.
-  prove if has_unique_ids(move.people) and not gaining.is_empty() and not losing.is_empty() {
+  prove if move.chosen is none
+      and has_unique_ids(move.people)
+      and not gaining.is_empty()
+      and not losing.is_empty() {
     false
   } by {
     spec gainer = gaining[0]
@@ -226,7 +244,7 @@ pub proof fn tickets_that_stay_are_hidden(move: Move, bare: Move) {
   }
 }
 
-fn Move.free_places(self) -> Int {
+pub fn Move.free_places(self) -> Int {
   if @kind != :release and @new_contract is some(terms) {
     terms.allowance - @taken_places
   } else {

@@ -1,4 +1,4 @@
-// Deals of more than one domain. Each scene starts from the same desk, and Globex is the buyer.
+// What a deal covers, and who gets its places. Each scene starts from the same desk.
 import json
 import keys { KeyChecks }
 import server/scenarios { Reply, TestClient }
@@ -307,5 +307,75 @@ test "a domain that's verified after a company's preview stops the move" {
     shown = preview(whole)
     give_domain(acme, "acme.fr")
     expect_stale(whole, shown)
+  })
+}
+
+// ## Choosing the contacts
+
+test "just the chosen people get places, and a spin-off's tickets go by those" {
+  with_desk(_ => {
+    done = move(both + `, "contacts": [5, 2]`, "spin_off")
+    expect ids(done, "named_contacts") == [tom, eva] and contacts(globex) == [tom, eva]
+    expect ids(done, "gain_support") == [tom] and ids(done, "lose_support") == [ann, uwe]
+    expect ticket_ids(done, "tickets_following") == [3]
+    expect ticket_ids(done, "tickets_staying") == [2]
+  })
+}
+
+test "an empty list of contacts fills no places" {
+  with_desk(_ => {
+    done = move(`"domain": "acme.de", "contacts": []`)
+    expect done.text_at("domain") == "acme.de" and done.json_at("domains") == `["acme.de"]`
+    expect ids(done, "rehomed") == [uwe, eva] and ids(done, "lose_support") == [uwe, eva]
+    expect ticket_ids(done, "tickets_following") == [2, 3] and contacts(globex).is_empty()
+  })
+}
+
+test "the chosen people have to move, and then to fit the free places" {
+  with_desk(_ => {
+    expect refused(both + `, "contacts": [1, 2, 3, 4, 5]`) == "409 not_enough_places"
+    for chosen in ["[6]", "[99]", "[1, 2, 3, 4, 5, 9]"] {
+      expect refused(both + `, "contacts": ` + chosen) == "409 unaffected_person"
+    }
+
+    expect place(ida, globex).status() == 200 and name_contact(agent(), globex, ida).status() == 204
+    expect refused(whole + `, "contacts": [8]`) == "409 unaffected_person"
+    expect refused(whole + `, "contacts": [1, 2, 6, 7]`) == "409 not_enough_places"
+    _ = move(whole + `, "contacts": [7, 6, 1]`)
+    expect contacts(globex) == [sam, con, lee, ida]
+  })
+}
+
+test "a company without a contract has no places to choose for" {
+  with_desk(_ => {
+    sale = `{"domain": "acme.de", "kind": "acquisition", "to_company_id": 3, "contacts": [4]}`
+    expect refusal(agent().post("/moves", sale)) == "409 not_enough_places"
+    expect ids(agent().post("/moves", sale.replace("[4]", "[]")), "rehomed") == [uwe, eva]
+  })
+}
+
+test "contacts can't be null, repeat anyone or be in a release" {
+  with_desk(_ => {
+    for subject in [both, `"from_company_id": 99`] {
+      expect refused(subject + `, "contacts": null`) == "400 contacts"
+      expect refused(subject + `, "contacts": [4, 4]`) == "400 contacts"
+      expect refused(subject + `, "contacts": [4, null]`) == "400 contacts[1]"
+    }
+
+    expect refused(`"domain": "acme.de", "contacts": []`, "release") == "400 contacts"
+  })
+}
+
+test "the fingerprint covers who stays, who is brought and who is chosen, in any order" {
+  with_desk(_ => {
+    before_placing = preview(both)
+    expect place(lee, acme).status() == 200
+    expect_stale(both, before_placing)
+
+    shown = preview(both + `, "bring": [6, 7], "contacts": [1, 6], "hold_back": [2, 4]`)
+    expect_stale(both + `, "bring": [6], "contacts": [1, 6], "hold_back": [2, 4]`, shown)
+    expect_stale(both + `, "bring": [6, 7], "contacts": [2, 6], "hold_back": [2, 4]`, shown)
+    expect move(both + `, "bring": [7, 6], "contacts": [6, 1], "hold_back": [4, 2]`).body
+      == shown.body
   })
 }

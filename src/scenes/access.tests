@@ -4,7 +4,7 @@ import server/request_search
 import server/scenarios
 import ./desk {
   Deal, release, add_administrator, add_company, add_contact, add_person, agent, appoint, carry_out,
-  close, file_claim, log_in, name_contact, preview, raise, set_contract, spin_off, verify,
+  close, file_claim, log_in, name_contact, place, preview, raise, set_contract, spin_off, verify,
   with_server,
 }
 
@@ -16,12 +16,13 @@ fn set_up_company(name: Str) -> Customer {
   admin = add_administrator(name, company)
   _ = verify(file_claim(admin, company, "{name}.example").int_at("id"))
   _ = file_claim(admin, company, "{name}.test")
-  _ = set_contract(company, 3)
+  _ = set_contract(company, 5)
 
   contact = add_contact("{name}@{name}.example", company)
   _ = raise(contact, "{name}'s open ticket")
   _ = close(raise(contact, "{name}'s closed ticket").int_at("id"))
   spin_off_lab(name, company)
+  sell_branches(name, company)
   _ = agent().put("/public-domains/{name}-mail.example", "")
   _ = agent().delete("/public-domains/{name}-mail.example")
 
@@ -69,8 +70,28 @@ fn spin_off_lab(name: Str, company: Int) {
   _ = (preview(deal), carry_out(deal))
 
   // It's given back, so that the search can make the move again.
-  back = release(deal.domain)
+  back = release("lab.{name}.example")
   _ = carry_out(Deal { ..copy back, fingerprint: preview(back).text_at("fingerprint") })
+}
+
+// Between them, these two deals have each field that `spin_off_lab` leaves out.
+fn sell_branches(name: Str, company: Int) {
+  buyer = add_company("{name}'s branches")
+  domains = ["east", "west"].map(branch => "{branch}.{name}.example")
+  consultants = domains.map(domain => add_person("consultant@{domain}"))
+  for person in consultants { _ = place(person, company) }
+
+  for deal in [
+    Deal { domains, kind: "spin_off", to_company_id: buyer, bring: consultants, contacts: [] },
+    Deal {
+      from_company_id: buyer,
+      kind: "acquisition",
+      to_company_id: company,
+      contacts: consultants,
+    },
+  ] {
+    _ = (preview(deal), carry_out(deal))
+  }
 }
 
 // This finds each route by itself, including any that are added later.

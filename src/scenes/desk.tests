@@ -119,9 +119,13 @@ pub fn close(ticket: Int) -> Reply { agent().post("/tickets/{ticket}/close", "")
 pub fn closed_ticket(person: Int) -> Int { close(open_ticket(person)).int_at("id") }
 
 pub data Deal is Json {
-  domain: Text,
+  domain: Text? = none,
+  domains: List<Text>? = none,
+  from_company_id: Int? = none,
   kind: Text,
   to_company_id: Int? = none,
+  bring: List<Int>? = none,
+  contacts: List<Int>? = none,
   hold_back: List<Int> = [],
   fingerprint: Text? = none,
 }

@@ -1,12 +1,13 @@
 // Runs generated actions on the server and on a plain model, which is written from SPEC.md and
 // NOTES.md and calls none of the server's code.
+import json
 import keys { KeyChecks }
 import time { Date }
 import server/scenarios { Reply, TestClient, move_clock }
 import ./desk {
   Deal, add_administrator, add_company, add_person, agent, appoint, carry_out, close, file_claim,
-  has_support, ids, log_in, name_contact, place, preview, raise, set_contract, ticket_ids, verify,
-  with_server,
+  has_support, ids, log_in, name_contact, place, preview, raise, refusal, set_contract, ticket_ids,
+  verify, with_server,
 }
 
 with scenarios
@@ -14,7 +15,8 @@ with Keys, KeyChecks = desk.fake_keys()
 
 // Ids are given out in order, so these are the server's own.
 type Company = Int where 1 <= it <= 3
-type Person = Int where 4 <= it <= 9
+type Person = Int where 1 <= it <= 9
+type Member = Int where 4 <= it <= 9  // The first three are the companies' administrators.
 type Places = Int where 0 <= it <= 3
 type Site = acme | eu | lab | globex | gmail
 type Shared = hotmail_com_au | mail_gmx_fr | bk_ru | com_es | onmicrosoft_com
@@ -29,8 +31,8 @@ table Term     | first: Int | last: Int {
 }
 
 const companies: [Company] = [1, 2, 3]
-const persons: [Person] = [4, 5, 6, 7, 8, 9]
-const homes: [Site] = [:acme, :eu, :eu, :lab, :globex, :gmail]
+const persons: [Person] = [1, 2, 3, 4, 5, 6, 7, 8, 9]
+const homes: [Site] = [:gmail, :gmail, :gmail, :acme, :eu, :eu, :lab, :globex, :gmail]
 
 table domain_of(site: Site) -> Str {
   :acme   => "acme.com"
@@ -40,7 +42,7 @@ table domain_of(site: Site) -> Str {
   :gmail  => "gmail.com"
 }
 
-fn email_of(person: Person) -> Text { "p{person}@{domain_of(homes[person - 4])}" }
+fn email_of(person: Person) -> Text { "p{person}@{domain_of(homes[person - 1])}" }
 
 // Days count from the one that the scene begins on.
 fn date_of(day: Int) -> Text {
@@ -48,20 +50,46 @@ fn date_of(day: Int) -> Text {
   date.text()
 }
 
+type Subject = one(Site) | several(Site, Site, Site?) | whole(Company)
+
+// A list of people in a request. Most lists would be refused, so `eligible` drops those who don't
+// belong in it.
+type Pick = left_out | eligible(List<Person>) | exactly(List<Person>)
+
+fn Pick.from(self, eligible: [Person]) -> List<Int>? {
+  picked = match self {
+    :left_out => return none
+    :eligible(listed) => listed.filter(person => eligible.has(person))
+    :exactly(listed) => copy listed
+  }
+
+  Set.of(picked.map(person => Int(person))).keys()
+}
+
+data Terms {
+  subject: Subject,
+  kind: Kind,
+  buyer: Company,
+  bring: Pick = :left_out,
+  contacts: Pick = :left_out,
+  holds_first_back: Bool = false,
+}
+
 type Action =
   | claim_and_verify(Site, Company)
   | claim_shared(Shared, Company)
   | hand_over(Site, Kind, Company, holds_first_back: Bool)
+  | deal(Terms)
   | release(Site)
-  | place(Person, Company)
-  | end_placement(Person)
+  | place(Member, Company)
+  | end_placement(Member)
   | set_contract(Company, Places, Term)
   | next_day
-  | name_contact(Person)
-  | remove_contact(Person)
-  | appoint(Person)
-  | raise(Person)
-  | close_first_of(Person)
+  | name_contact(Member)
+  | remove_contact(Member)
+  | appoint(Member)
+  | raise(Member)
+  | close_first_of(Member)
 
 type Actions = List<Action> where it.size <= 12
 
@@ -89,7 +117,7 @@ fn Model.owner(self, site: Site) -> Company? {
 }
 
 fn Model.company_of(self, person: Person) -> Company? {
-  @placed.get(person) else @owner(homes[person - 4])
+  @placed.get(person) else @owner(homes[person - 1])
 }
 
 fn Model.is_in_force(self, company: Company) -> Bool {
@@ -143,13 +171,15 @@ fn Model.act(edit self, action: Action) {
       expect_status(file_claim(agent(), company, domain.name.replace("_", ".")), false, 422)
     }
     :hand_over(site, kind, company, holds_first_back) => {
-      @hand_over(site, kind, company, holds_first_back)
+      @deal(Terms { subject: :one(site), kind, buyer: company, holds_first_back })
     }
+    :deal(terms) => @deal(terms)
     :release(site) => {
       before = copy self
-      _ = @owners.swap_remove(site)
+      deal = desk.release(domain_of(site))
+      seller = @owners.swap_remove(site) else return expect_refusal(deal, "not_verified")
       @drop_leavers()
-      @expect_move(before, site, desk.release(domain_of(site)), before.owners.has(site))
+      @expect_move(before, deal, [site], seller, @owner(site))
     }
     :place(person, company) => {
       expect_status(place(person, company), true)
@@ -213,25 +243,86 @@ fn Model.act(edit self, action: Action) {
   @drop_leavers()
 }
 
-fn Model.hand_over(edit self, site: Site, kind: Kind, buyer: Company, holds_first_back: Bool) {
-  before = copy self
-  var deal = Deal { domain: domain_of(site), kind: "{kind}", to_company_id: buyer }
-  if (@owner(site) else buyer) == buyer { return @expect_move(before, site, deal, false) }
+fn expect_refusal(deal: Deal, code: Str) {
+  expect refusal(preview(deal)) == "409 {code}" and refusal(carry_out(deal)) == "409 {code}"
+}
 
-  @owners[site] = buyer
+fn Model.deal(edit self, terms: Terms) {
+  var deal = Deal { kind: "{terms.kind}", to_company_id: terms.buyer }
+  sites: List<Site> = match terms.subject {
+    :one(site) => [site]
+    :several(first, second, third) => Set.of([first, second, third else first]).keys()
+    :whole(company) => Site.all.filter(site => @owners.get(site) == company)
+  }
+
+  match terms.subject {
+    :one(site) => deal.domain = domain_of(site)
+    :several(_, _, _) => deal.domains = sites.map(site => copy domain_of(site))
+    :whole(company) => {
+      deal.from_company_id = company
+      deal.kind = "acquisition"
+    }
+  }
+
+  if sites.any(site => @owner(site) is none) { return expect_refusal(deal, "not_verified") }
+  sellers: List<Company> = if terms.subject is :whole(company) {
+    [company]
+  } else {
+    sites.filter_map(site => @owner(site))
+  }
+
+  if sellers.has(terms.buyer) { return expect_refusal(deal, "already_there") }
+  if Set.of(sellers).size > 1 { return expect_refusal(deal, "mixed_companies") }
+
+  var after = copy self
+  if after.hand_over(edit deal, terms, sites, sellers[0]) is some(code) {
+    return expect_refusal(deal, code)
+  }
+
+  after.expect_move(self, deal, sites, sellers[0], terms.buyer)
+  self = after
+}
+
+// Adds the lists to the deal, and carries it out on the model. Returns the code if it's refused.
+fn Model.hand_over(
+  edit self,
+  edit deal: Deal,
+  terms: Terms,
+  sites: [Site],
+  seller: Company,
+) -> Text? {
+  before = copy self
+  buyer = terms.buyer
+  for site in sites { @owners[site] = buyer }
+
+  placed = persons.filter(person => @placed.get(person) == seller)
+  if terms.subject is not :whole(_) { deal.bring = terms.bring.from(placed) }
+  if has_others(deal.bring, placed) { return "not_placed" }
+  for person in placed {
+    if terms.subject is :whole(_) or (deal.bring else []).has(person) { @placed[person] = buyer }
+  }
+
   @drop_leavers()
   movers = persons.filter(person => @company_of(person) != before.company_of(person))
+  deal.contacts = terms.contacts.from(movers)
+  if has_others(deal.contacts, movers) { return "unaffected_person" }
+  for person in movers.filter(mover => (deal.contacts else []).has(mover)) {
+    if not @has_room(buyer) { return "not_enough_places" }
+    @contacts[person] = buyer
+  }
+
   affected = @tickets.filter(ticket => {
-    ticket.is_open and ticket.company == before.owner(site) and movers.has(ticket.person)
+    ticket.is_open and ticket.company == seller and movers.has(ticket.person)
   })
 
-  if holds_first_back and affected.first() is some(ticket) { deal.hold_back = [ticket.id] }
-  takes_tickets = kind == :acquisition or @is_in_force(buyer)
+  if terms.holds_first_back and affected.first() is some(ticket) { deal.hold_back = [ticket.id] }
+  takes_tickets = deal.kind == "acquisition" or @is_in_force(buyer)
   may_follow = affected.filter(ticket => takes_tickets and not deal.hold_back.has(ticket.id))
 
   for (was_contact, is_waiting) in [(true, true), (true, false), (false, true), (false, false)] {
     for person in movers {
-      if before.contacts.has(person) == was_contact
+      if deal.contacts is none
+          and before.contacts.has(person) == was_contact
           and may_follow.any(ticket => ticket.person == person) == is_waiting
           and @has_room(buyer) {
         @contacts[person] = buyer
@@ -243,25 +334,34 @@ fn Model.hand_over(edit self, site: Site, kind: Kind, buyer: Company, holds_firs
   for edit ticket in @tickets {
     if affected.has(ticket)
         and not deal.hold_back.has(ticket.id)
-        and (kind == :acquisition or supported.has(ticket.person)) {
+        and (deal.kind == "acquisition" or supported.has(ticket.person)) {
       ticket.company = buyer
     }
   }
 
-  @expect_move(before, site, deal, true)
+  none
+}
+
+fn has_others(listed: List<Int>?, eligible: [Person]) -> Bool {
+  (listed else []).any(id => not eligible.any(person => person == id))
 }
 
 // Expects the preview, and then the move, to list just what differs from `before`.
-fn Model.expect_move(self, before: Model, site: Site, deal: Deal, works: Bool) {
+fn Model.expect_move(
+  self,
+  before: Model,
+  deal: Deal,
+  sites: [Site],
+  seller: Company,
+  buyer: Company?,
+) {
   shown = preview(deal)
-  expect_status(shown, works)
-  done = carry_out(deal)
-  expect_status(done, works)
-  if not works { return }
-
-  expect done.body == shown.body
-  expect shown.int_at("from_company_id") == before.owner(site)
-  expect shown.json_at("to_company_id").to_int() == @owner(site)
+  expect_status(shown, true)
+  expect carry_out(deal).body == shown.body
+  expect shown.int_at("from_company_id") == seller
+  expect shown.json_at("to_company_id").to_int() == buyer
+  expect shown.json_at("domains") == json.encode(sites.map(site => copy domain_of(site)).sorted())
+  expect ids(shown, "placed_staying") == persons.filter(p => @placed.get(p) == seller)
 
   movers = persons.filter(p => @company_of(p) != before.company_of(p))
   expect ids(shown, "rehomed") == movers
@@ -276,7 +376,7 @@ fn Model.expect_move(self, before: Model, site: Site, deal: Deal, works: Bool) {
     == @tickets.filter(ticket => not before.tickets.has(ticket)).map(ticket => ticket.id)
 
   staying = @tickets.filter(ticket => {
-    ticket.is_open and ticket.company == before.owner(site) and movers.has(ticket.person)
+    ticket.is_open and ticket.company == seller and movers.has(ticket.person)
   })
 
   expect ticket_ids(shown, "tickets_staying") == staying.map(ticket => ticket.id)
@@ -286,25 +386,28 @@ fn Model.tickets_of(self, company: Company) -> List<Int> {
   @tickets.filter(ticket => ticket.company == company).map(ticket => ticket.id)
 }
 
-fn Model.compare(self, administrators: [TestClient]) {
-  for company in companies {
-    admin = administrators[company - 1]
-
-    // The first of each company's people is its administrator.
-    expect ids(admin.get("/people"))[1..] == persons.filter(p => @company_of(p) == company)
-    expect ids(admin.get("/companies/{company}/contacts"))
-      == persons.filter(p => @contacts.get(p) == company)
-    expect ids(admin.get("/tickets")) == @tickets_of(company)
-  }
-
+fn Model.compare(self) {
+  for company in companies { @expect_view(agent(), company, "?company_id={company}") }
   for account in @accounts {
-    reply = account.client.get("/tickets")
-    expect if account.has_ended {
-      reply.status() == 401
+    if account.has_ended {
+      expect account.client.get("/tickets").status() == 401
     } else {
-      ids(reply) == @tickets_of(account.company)
+      @expect_view(account.client, account.company, "")
     }
   }
+}
+
+fn Model.expect_view(self, client: TestClient, company: Company, filter: Str) {
+  members = persons.filter(p => @company_of(p) == company)
+  listed = client.get("/people{filter}")
+  expect ids(listed) == members
+  for at, person in members {
+    expect listed.json_at("items.{at}.is_placed_by_hand") == "{@placed.has(person)}"
+  }
+
+  expect ids(client.get("/companies/{company}/contacts"))
+    == persons.filter(p => @contacts.get(p) == company)
+  expect ids(client.get("/tickets{filter}")) == @tickets_of(company)
 }
 
 // This leaves each kind of move something to do.
@@ -331,6 +434,14 @@ test "the server agrees with a plain model" (actions: Actions) {
   play(actions)
 }
 
+type Deals = List<Terms> where it.size <= 8
+
+test "it agrees about one deal after another" (deals: Deals) {
+  set_time_limit(10m)
+  placements: List<Action> = [:claim_and_verify(:lab, 1), :place(6, 1), :place(9, 1), :place(4, 3)]
+  play(placements + deals.map(terms => Action.deal(terms)))
+}
+
 // A short search may not come upon these.
 test "it agrees about a spin-off whose contract starts the next day" {
   play([
@@ -353,16 +464,37 @@ test "it agrees about an administrator who is moved out and back" {
   ])
 }
 
+test "it agrees about a company that's split up and then bought" {
+  play([
+    :claim_and_verify(:lab, 1),
+    :place(6, 1),
+    :place(9, 1),
+    :deal(Terms {
+      subject: :several(:lab, :eu, none),
+      kind: :spin_off,
+      buyer: 3,
+      bring: :exactly([9]),
+    }),
+    :deal(Terms { subject: :several(:lab, :acme, none), kind: :spin_off, buyer: 2 }),
+    :deal(Terms { subject: :whole(3), kind: :acquisition, buyer: 2, contacts: :exactly([9]) }),
+    :deal(Terms { subject: :whole(2), kind: :acquisition, buyer: 1, holds_first_back: true }),
+  ])
+}
+
 fn play(actions: [Action]) {
   with_server(() => {
-    administrators = companies.map(n => add_administrator("admin{n}", add_company("Company {n}")))
-    for person in persons { expect add_person(email_of(person)) == person }
-
     var model = Model {}
+    for company in companies {
+      client = add_administrator("p{company}", add_company("Company {company}"))
+      model.placed[company] = company
+      model.accounts.push(Account { client, person: company, company })
+    }
+
+    for person in persons[companies.size..] { expect add_person(email_of(person)) == person }
     for action in opening { model.act(action) }
     for action in actions {
       model.act(action)
-      model.compare(administrators)
+      model.compare()
     }
 
     for person in persons {

@@ -1,6 +1,7 @@
 // What a deal covers, and who gets its places. Each scene starts from the same desk.
 import json
 import keys { KeyChecks }
+import tasks
 import server/scenarios { Reply, TestClient }
 import server/test_db
 import ./desk {
@@ -377,5 +378,57 @@ test "the fingerprint covers who stays, who is brought and who is chosen, in any
     expect_stale(both + `, "bring": [6, 7], "contacts": [2, 6], "hold_back": [2, 4]`, shown)
     expect move(both + `, "bring": [7, 6], "contacts": [6, 1], "hold_back": [4, 2]`).body
       == shown.body
+  })
+}
+
+// ## Races and failures
+
+test "whatever fails, a company is bought whole or not at all, and a retry gets the outcome" {
+  set_time_limit(10m)
+  with_desk(_ => {
+    shown = preview(whole)
+    client = agent().with_header("idempotency-key", "the deal")
+    _ = simulate(() => client.post("/moves", body(whole)))
+
+    holders = test_db.rows("""
+      select company_id from domain where name <> 'ops.acme.com'
+      union select company_id from person where id <= 7
+      union select company_id from named_contact
+      union select company_id from ticket where status = 'open'
+      """)
+    expect holders.size == 1
+    expect client.post("/moves", body(whole)).body == shown.body
+    expect contacts(globex) == [ann, uwe, eva, con]
+  })
+}
+
+test "of two deals that share a domain, one gets all that it names and the other nothing" {
+  set_time_limit(10m)
+  with_desk(_ => {
+    rival = `{"domains": ["lab.acme.com", "acme.de"], "kind": "acquisition", "to_company_id": 3}`
+    bodies: List<Text> = [body(both), rival]
+    replies = simulate(only: [], () => tasks.map_index(2, i => agent().post("/moves", bodies[i])))
+
+    if replies[0].status() == 200 {
+      expect refusal(replies[1]) == "409 mixed_companies"
+      expect people_of(globex) == [sam, tom, ann, uwe, eva] and people_of(initech) == [ida, pat]
+    } else {
+      expect refusal(replies[0]) == "409 mixed_companies"
+      expect people_of(globex).is_empty() and people_of(initech) == [uwe, eva, lee, ida, pat]
+    }
+  })
+}
+
+test "while a company is bought, a newcomer goes with it and someone placed elsewhere doesn't" {
+  set_time_limit(10m)
+  with_desk(_ => {
+    replies = simulate(only: [], () => tasks.map_index(3, i => match i {
+      0 => agent().post("/moves", body(whole))
+      1 => place(con, initech)
+      else => agent().post("/people", `{"email":"bo@acme.de","name":"Bo"}`)
+    }))
+
+    expect people_of(globex) == [sam, tom, ann, uwe, eva, lee, replies[2].int_at("id")]
+    expect people_of(initech) == [con, ida, pat]
   })
 }

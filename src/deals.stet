@@ -99,6 +99,11 @@ pub data Scope {
   placed_staying: List<Person>,
 }
 
+// Whether it asks for someone who was placed by hand in the old company to move.
+pub spec fn Request.takes_along(self, id: PersonId) -> Bool {
+  @from_company_id is not none or (@bring is some(ids) and ids.has(id))
+}
+
 // Finds what the request covers, or refuses one that isn't a move.
 pub fn scope_of(agent: Agent, edit tx: Tx, request: Request) -> Scope {
   if request.buyer() is some(id) { _ = companies.find(agent.user, edit tx, id) }
@@ -130,6 +135,26 @@ fn company_and_domains(agent: Agent, edit tx: Tx, request: Request) -> (CompanyI
 
 // `placed` has everyone who was placed by hand in the old company.
 fn Request.scope(self, old_company: CompanyId, moved: [Domain], placed: [Person]) -> Scope {
+  // It's refused just when `bring` has someone else.
+  claim succeeds
+    == (@from_company_id is not none or every id in @bring else [] {
+      any person in placed { person.id == id }
+    })
+
+  // Nobody else is brought, and each of these goes just if the request takes them along.
+  claim if succeeds {
+    every id in result.brought {
+      any person in placed { person.id == id }
+    }
+  }
+
+  claim if succeeds {
+    every person in placed {
+      result.brought.has(person.id) == @takes_along(person.id)
+        and result.placed_staying.has(person) == not @takes_along(person.id)
+    }
+  }
+
   placed_ids = Set.of(placed.map(person => person.id))
   brought = if @from_company_id is none { Set.of(@bring else []) } else { copy placed_ids }
   if not placed_ids.has_all(brought) {

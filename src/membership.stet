@@ -102,15 +102,38 @@ pub fn rehoming(
     }
   }
 
-  // It only takes the others from within one of the domains, and from the company that had it. So
-  // verifying a domain that nobody had takes nobody from a company.
+  // It only takes the others from within one of the domains, and from the company that had the
+  // nearest. So verifying a domain that nobody had takes nobody from a company.
   claim every person in result.people {
     if not person.is_placed_by_hand
         and person.company_id == company_of(verified, person.email.domain) {
-      any domain in domains {
-        is_within(person.email.domain.name, domain.name)
-          and person.company_id == company_of(verified, domain)
+      any domain in domains { is_within(person.email.domain.name, domain.name) }
+    }
+  }
+
+  claim every person in result.people {
+    every domain in domains {
+      if company_of(verified, domain) returns giver {
+        if not person.is_placed_by_hand
+            and person.company_id == company_of(verified, person.email.domain)
+            and is_nearest(domain, domains, person.email.domain) {
+          person.company_id == giver
+        }
       }
+    }
+  } by {
+    goes_with_nearest(verified, domains, holder, domain, person.email.domain)
+  }
+
+  // A company that gives all its domains to another keeps only people who were placed by hand.
+  claim every person in people {
+    if holder is not none
+        and not person.is_placed_by_hand
+        and person.company_id is some(seller)
+        and seller != holder
+        and seller == company_of(verified, person.email.domain)
+        and has_all_of(domains, verified, seller) {
+      result.people.has(person)
     }
   }
 
@@ -126,5 +149,36 @@ pub fn rehoming(
           company_of(after, person.email.domain) == destination
         }
     }),
+  }
+}
+
+spec fn has_all_of(domains: [Domain], verified: Verified, company: CompanyId) -> Bool {
+  every name, holder in verified {
+    if holder == company {
+      any domain in domains { domain.name == name }
+    }
+  }
+}
+
+// Whether `domain` is the most specific of `domains` that the address is within.
+spec fn is_nearest(domain: Domain, domains: [Domain], address: Domain) -> Bool {
+  is_within(address.name, domain.name) and every other in domains {
+    if is_within(address.name, other.name) { other.name.size <= domain.name.size }
+  }
+}
+
+// An address shares the nearest domain's company, unless one that's verified between them decides
+// both before and after.
+proof fn goes_with_nearest(
+  verified: Verified,
+  domains: [Domain],
+  holder: CompanyId?,
+  domain: Domain,
+  address: Domain,
+) {
+  claim if is_nearest(domain, domains, address) {
+    company_of(verified, address) == company_of(verified, domain)
+      or company_of(verified, address)
+        == company_of(with_holder(verified, domains, holder), address)
   }
 }

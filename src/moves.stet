@@ -85,6 +85,7 @@ fn carry_out(agent: Agent, edit tx: Tx, request: Request) -> Outcome {
 
   claim if succeeds {
     people.rehome called
+      and (if request.buyer() is not none { domains.assign called })
       and if result.to_company_id is not none {
         contracts.add_contacts called and tickets.hand_over called
       }
@@ -127,6 +128,18 @@ fn preview(agent: Agent, edit tx: Tx, request: Request) -> Outcome {
   // A ticket that the agent holds back never follows.
   claim if succeeds {
     every id in request.hold_back { not result.tickets_following.has(id) }
+  }
+
+  // Someone who was placed by hand is only brought if the request asks for that.
+  claim before people.rehoming(_, _, _, _, brought) {
+    every id in brought { request.takes_along(id) }
+  }
+
+  // If the agent chooses the contacts, exactly those people get places.
+  claim if succeeds and request.contacts is some(chosen) {
+    every id: PersonId {
+      chosen.has(id) == any contact in result.named_contacts { contact.id == id }
+    }
   }
 
   // Another company is only ever offered a domain that it could claim.
@@ -175,6 +188,13 @@ fn outcome_of(domain: Domain?, scope: Scope, new_company: CompanyId?, move: Move
   // The new company stays within its allowance, whoever picks its contacts.
   claim if succeeds {
     move.taken_places + result.named_contacts.size <= (move.new_contract?.allowance else 0)
+  }
+
+  // Everyone who was chosen gets a place.
+  claim if succeeds and move.chosen is some(chosen) {
+    every id in chosen {
+      any contact in result.named_contacts { contact.id == id }
+    }
   }
 
   // Each ticket that's held back stays.

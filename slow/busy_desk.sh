@@ -1,7 +1,7 @@
 #!/bin/bash
 # Makes every kind of change to a domain with 500,000 people, one straight after another, while the
 # desk works for another company. Nothing may be refused. PEOPLE sets another size.
-# It takes about 15 minutes. Run it from an empty folder, with PROGRAM set to the built program and
+# It takes about 20 minutes. Run it from an empty folder, with PROGRAM set to the built program and
 # DATABASE_URL to an empty database.
 set -euo pipefail
 people=${PEOPLE:-500000}
@@ -33,5 +33,7 @@ while_busy call POST /moves '{"domain":"acme.com","kind":"acquisition","to_compa
 expect_people 2 $people
 while_busy call POST /moves '{"domain":"acme.com","kind":"spin_off","to_company_id":1}'
 expect_people 1 $people
+while_busy call POST /moves '{"from_company_id":1,"kind":"acquisition","to_company_id":2}'
+expect_people 2 $people
 while_busy call POST /moves '{"domain":"acme.com","kind":"release"}'
-expect_people 1 0
+expect_people 2 0

@@ -100,7 +100,7 @@ test "each route keeps companies apart" {
   access_test.run(with_server, set_up_company)
 }
 
-// Each seed takes about 20 seconds.
+// Each seed takes about a minute.
 type Seed = request_search.Seed where it < 16
 
 test "no request panics or breaks one of the database's rules" (seed: Seed) {

@@ -1,7 +1,7 @@
 # Notes
 
 ## Open questions
-- Should `domains` with a public name that's nobody's, such as gmail.com, get 409 `not_verified` or 422 `public_domain`? The ticket for deals gives it both. It gets 409, as that name does in `domain`, and 422 is for a public name that the old company holds.
+- Should a change of address be refused if it takes someone out of their company? The ticket says that Ann shouldn't have to be set up again, but none of its cases changes a company. Rules 1, 4 and 6 outrank it, so the change gets 200, and they stop being the old company's contact and administrator. So a mistyped domain ends both, and correcting it doesn't bring them back.
 
 ## What must always hold
 1. I belong to the company with the most specific verified domain for my address, unless an agent has placed me by hand.
@@ -14,6 +14,9 @@
 8. A deal moves just the people that it covers. It never takes a third company's people, domains or tickets, and the order of its lists makes no difference.
 9. Unless I choose the contacts, no former contact who moves is passed over for someone who wasn't one, whatever their domains. If I choose, exactly those people get places, within the allowance.
 10. Someone placed by hand only moves in a deal if I bring them or their whole company is bought.
+11. An address belongs to one person at most, even when two agents ask for it at once.
+12. Changing my address changes nobody else, and no ticket.
+13. A change of address happens all at once or not at all.
 
 ## Other rules
 ### Domains
@@ -27,9 +30,13 @@
 - Verifying a claim never takes people from another company, even for a subdomain. That needs a move.
 
 ### People and accounts
-- An address belongs to one person. People and companies can't be edited or deleted.
+- An agent can change someone's address. Names and companies can't be edited, people and companies can't be deleted, and two people are never merged.
+- Someone whose address changes keeps their id, name, turn in the order of joining and any placement by hand. If their company stays the same, so do their place as a contact, their account and its token.
+- Unless they were placed by hand, the new address decides their company, which may be another or none.
+- The old address is forgotten at once, and someone else may be given it. A ticket keeps the address that it was raised from, and a request that's repeated under its idempotency key gets its first reply, with the address as it was then.
+- Giving someone the address that they have, however it's spelled, changes nothing. A change with several faults gets the first of 400, 404 and `email_taken`.
 - Someone who changes company stops being a named contact of the old one.
-- Only an acquisition or a spin-off fills places or brings tickets. A verification, a release or a placement by hand doesn't.
+- Only an acquisition or a spin-off fills places or brings tickets. A verification, a release, a placement by hand or a change of address doesn't.
 - Account 1 signs in with ADMIN_TOKEN, and can't be removed or given another token.
 - Tickets, claims, people and companies are numbered in order across the whole desk. So gaps in a company's own numbers show how many others there are, but name nobody.
 - A name, a plan or a ticket's subject has up to 200 characters, and a request's body up to 64 KiB.
@@ -55,6 +62,8 @@
 - A move never displaces the new company's own contacts. It fills places even if that company's contract isn't in force.
 - A ticket that stays remains open with the old company, and doesn't follow the person's later moves from other companies.
 - A repeat of a move under its idempotency key gets 409 `already_done` in place of the first reply, if that was over 1 MiB.
+- A public name that's nobody's gets 409 `not_verified`, in `domains` as in `domain`. 422 `public_domain` is for one that the old company holds.
+- A preview goes stale if someone it lists is given another address.
 - A move is refused if `hold_back` lists a ticket that it wouldn't affect.
 - A move with several faults gets the first of 400, 404, `not_verified`, `already_there`, `mixed_companies`, `not_placed`, `public_domain`, `unaffected_person`, `not_enough_places`, `unaffected_ticket` and `stale_preview`.
 - A move or a verification of a large domain holds up everyone's writes while it's saved, for up to two minutes, and reads go on. One that follows another may first wait four times as long as that took. If saving takes over two minutes, it may be refused with 503 until the desk is quiet. Any request may take ten minutes.

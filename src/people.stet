@@ -18,6 +18,7 @@ pub fn add_routes(edit router: http.Router<Credential>) {
   router.change("POST /people", add_person)
   router.query("GET /people", list_people)
   router.query("GET /people/:id", find)
+  router.change("PUT /people/:id/email", change_address)
   router.change("PUT /people/:id/placement", place_by_hand)
   router.change("DELETE /people/:id/placement", end_placement)
 }
@@ -64,14 +65,50 @@ fn add_person(agent: Agent, edit tx: Tx, new: NewPerson) -> Created<Person> {
     values ({new.email}, {new.name}, {company_id})
     on conflict (email) do nothing returning id
     """)
-    else fail error.conflict("Someone has that address.", code: "email_taken")
+    else fail email_taken()
 
-  rows = new.email.domain.enclosing().map(domain => PersonDomain { person_id: id, domain })
-  _ = tx.insert_all(access.person_domains(agent), rows)
+  add_domains(agent, edit tx, id, new.email)
   Created(find(agent.user, edit tx, id))
 }
 
+fn email_taken() -> error.Error {
+  error.conflict("Someone has that address.", code: "email_taken")
+}
+
 data PersonDomain is sql.Row { person_id: PersonId, domain: Text }
+
+// A move or a verification finds its people by these rows.
+fn add_domains(agent: Agent, edit tx: Tx, id: PersonId, email: Email) {
+  rows = email.domain.enclosing().map(domain => PersonDomain { person_id: id, domain })
+  _ = tx.insert_all(access.person_domains(agent), rows)
+}
+
+// ## Changing address
+
+data NewAddress is Json { email: Email }
+
+fn change_address(agent: Agent, edit tx: Tx, id: PersonId, new: NewAddress) -> Person {
+  person = find(agent.user, edit tx, id)
+  if person.email == new.email { return person }
+
+  save_address(agent, edit tx, person.id, new.email)
+
+  // A placement by hand holds. Otherwise the new address decides their company.
+  placement = if person.is_placed_by_hand { person.company_id } else { none }
+  set_placement(agent, edit tx, Person { ..person, email: new.email }, placement)
+}
+
+fn save_address(agent: Agent, edit tx: Tx, id: PersonId, email: Email) {
+  // The unique index decides, since a lookup would miss someone who is being added just now.
+  _ = tx.try_execute(
+    "update {access.people(agent)} set email = {email} where id = {id}"
+  ) catch error.Error { cause: :duplicate("person_email_key"), .. } {
+    fail email_taken()
+  }
+
+  tx.execute("delete from {access.person_domains(agent)} where person_id = {id}")
+  add_domains(agent, edit tx, id, email)
+}
 
 // ## Changing company
 

@@ -4,8 +4,8 @@ import server/request_search
 import server/scenarios
 import ./desk {
   Deal, release, add_administrator, add_company, add_contact, add_person, agent, appoint, carry_out,
-  close, file_claim, log_in, name_contact, place, preview, raise, set_contract, spin_off, verify,
-  with_server,
+  change_address, close, file_claim, log_in, name_contact, place, preview, raise, set_contract,
+  spin_off, verify, with_server,
 }
 
 with scenarios
@@ -25,6 +25,9 @@ fn set_up_company(name: Str) -> Customer {
   sell_branches(name, company)
   _ = agent().put("/public-domains/{name}-mail.example", "")
   _ = agent().delete("/public-domains/{name}-mail.example")
+
+  // The test copies this with other domains, so it mustn't be about an administrator.
+  _ = change_address(agent(), add_person("mistyped@{name}.example"), "corrected@{name}.example")
 
   member = add_person("member@{name}.example")
   _ = name_contact(admin, company, member)
@@ -53,6 +56,7 @@ fn set_up_company(name: Str) -> Customer {
       "/public-domains/*",
       "POST /companies",
       "POST /people",
+      "/people/:id/email",
       "/people/:id/placement",
       "POST /tickets/*",
       "POST /claims/*",

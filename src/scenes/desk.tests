@@ -46,6 +46,10 @@ pub fn add_person(email: Str) -> Int {
     .int_at("id")
 }
 
+pub fn change_address(client: TestClient, person: Int, email: Str) -> Reply {
+  client.put("/people/{person}/email", json.object().put("email", email).finish())
+}
+
 pub fn place(person: Int, company: Int) -> Reply {
   agent().put("/people/{person}/placement", json.object().put("company_id", company).finish())
 }

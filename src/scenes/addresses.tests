@@ -1,0 +1,169 @@
+// Changing someone's address. Each scene starts from the same desk.
+import keys { KeyChecks }
+import server/scenarios { Reply, TestClient }
+import server/test_db
+import ./desk {
+  add_customer, add_person, agent, appoint, change_address, closed_ticket, company_of, contacts,
+  give_domain, has_support, ids, log_in, look_up, name_contact, open_ticket, place, raise, refusal,
+  with_server,
+}
+
+with scenarios
+with Keys, KeyChecks = desk.fake_keys()
+
+const globex = 1
+
+const ann = 1
+const tom = 2
+const con = 3
+const zed = 4
+
+// The scene is given Ann's client.
+fn with_desk(scene: fn(TestClient)) {
+  with_server(() => {
+    give_domain(add_customer("globex.com", 2), "acme.com")
+    for address in "ann@acme.com tom@acme.com con@gmail.com zed@nowhere.org".words() {
+      _ = add_person(address)
+    }
+
+    expect place(con, globex).status() == 200
+    for contact in [ann, con] {
+      expect name_contact(agent(), globex, contact).status() == 204
+    }
+
+    _ = (closed_ticket(ann), open_ticket(ann))
+    scene(log_in("ann", appoint(ann, globex).int_at("id")))
+  })
+}
+
+// Expects the reply to be the same person, as the directory now shows them.
+fn change(person: Int, email: Str) -> Reply {
+  name = agent().get("/people/{person}").text_at("name")
+  reply = change_address(agent(), person, email)
+  expect reply.status() == 200 and reply.body == agent().get("/people/{person}").body
+  expect reply.int_at("id") == person and reply.text_at("name") == name
+  reply
+}
+
+fn emails(list: Reply) -> List<Text> {
+  List.filled_by(list.int_at("items.size"), i => list.text_at("items.{i}.email"))
+}
+
+test "someone who stays in their company keeps their place, their account and its token" {
+  with_desk(admin => {
+    changed = change(ann, "Ann@GLOBEX.com.")
+    expect changed.text_at("email") == "ann@globex.com" and changed.int_at("company_id") == globex
+    expect changed.json_at("is_named_contact") == "true"
+    expect changed.json_at("is_administrator") == "true"
+    expect changed.json_at("is_placed_by_hand") == "false"
+
+    expect emails(admin.get("/people")) == ["ann@globex.com", "tom@acme.com", "con@gmail.com"]
+    expect emails(admin.get("/companies/{globex}/contacts")) == ["ann@globex.com", "con@gmail.com"]
+    expect look_up("ann@globex.com").int_at("person.id") == ann and has_support("ann@globex.com")
+  })
+}
+
+test "the old address is forgotten, and whoever is given it next inherits nothing" {
+  with_desk(_ => {
+    _ = change(ann, "Ann@GLOBEX.com.")
+    caller = look_up("ann@acme.com")
+    expect caller.json_at("person") == "null" and caller.int_at("company.id") == globex
+    expect not has_support("ann@acme.com")
+
+    added = agent().post("/people", `{"email":"ann@acme.com","name":"Another Ann"}`)
+    expect added.status() == 201 and added.int_at("id") != ann
+    expect added.json_at("is_named_contact") == "false"
+    expect added.json_at("is_administrator") == "false"
+    expect ids(agent().get("/tickets?person_id={added.int_at("id")}")).is_empty()
+  })
+}
+
+test "a ticket keeps the address that it was raised from" {
+  with_desk(_ => {
+    earlier = [1, 2].map(id => agent().get("/tickets/{id}").body)
+    _ = change(ann, "Ann@GLOBEX.com.")
+    expect raise(ann).text_at("email") == "ann@globex.com"
+
+    expect emails(agent().get("/tickets?person_id={ann}"))
+      == ["ann@acme.com", "ann@acme.com", "ann@globex.com"]
+    expect [1, 2].map(id => agent().get("/tickets/{id}").body) == earlier
+  })
+}
+
+test "a placement by hand holds, and someone with no company can stay without one" {
+  with_desk(_ => {
+    expect change(con, "con@proton.me").json_at("is_placed_by_hand") == "true"
+    expect company_of(con) == globex and has_support("con@proton.me")
+    expect change(zed, "zoe@nowhere.org").json_at("company_id") == "null"
+  })
+}
+
+test "one's own address changes nothing, and someone else's is refused" {
+  with_desk(_ => {
+    stored = test_db.read_rows()
+    expect change(tom, "TOM@acme.com.").text_at("email") == "tom@acme.com"
+    expect refusal(change_address(agent(), tom, "ANN@acme.com")) == "409 email_taken"
+
+    // This one would have taken her out of Globex.
+    expect refusal(change_address(agent(), ann, "zed@nowhere.org")) == "409 email_taken"
+    expect test_db.read_rows() == stored
+  })
+}
+
+test "a change needs a good address, a known person and an agent" {
+  with_desk(admin => {
+    stored = test_db.read_rows()
+    for body in [`{}`, `{"email": null}`, `{"email": "tom"}`, `{"email": 1}`] {
+      for person in [tom, 99] {
+        reply = agent().put("/people/{person}/email", body)
+        expect reply.status() == 400 and reply.text_at("field") == "email"
+      }
+    }
+
+    for address in ["new@globex.com", "ann@acme.com"] {
+      expect change_address(agent(), 99, address).status() == 404
+    }
+
+    for person in [tom, ann] {
+      expect change_address(admin, person, "new@globex.com").status() == 403
+      expect change_address(scenarios.anonymous(), person, "new@globex.com").status() == 401
+    }
+
+    expect test_db.read_rows() == stored
+  })
+}
+
+// ## Changing company
+
+test "an address outside their company ends what they had there, and their tickets stay" {
+  (address, company) =
+    each(("ann@eu.initech.com", some(2)), ("ann@nowhere.org", none), ("ann@gmail.com", none))
+  with_desk(admin => {
+    initech = add_customer("initech.com", 1)
+    tickets = agent().get("/tickets").body
+
+    changed = change(ann, address)
+    expect company_of(ann) == company and not has_support(address)
+    for field in ["is_named_contact", "is_administrator", "is_placed_by_hand"] {
+      expect changed.json_at(field) == "false"
+    }
+
+    expect contacts(globex) == [con] and contacts(initech).is_empty()
+    expect admin.get("/tickets").status() == 401 and agent().get("/tickets").body == tickets
+
+    // Coming back restores neither.
+    expect change(ann, "ann@acme.com").int_at("company_id") == globex
+    expect contacts(globex) == [con] and admin.get("/tickets").status() == 401
+  })
+}
+
+test "a new address only decides for someone placed by hand once the placement ends" {
+  with_desk(admin => {
+    initech = add_customer("initech.com", 1)
+    expect place(ann, globex).status() == 200
+    expect change(ann, "ann@initech.com").int_at("company_id") == globex
+    expect has_support("ann@initech.com") and admin.get("/tickets").status() == 200
+
+    expect agent().delete("/people/{ann}/placement").int_at("company_id") == initech
+  })
+}

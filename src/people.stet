@@ -99,7 +99,7 @@ fn change_address(agent: Agent, edit tx: Tx, id: PersonId, new: NewAddress) -> P
 }
 
 fn save_address(agent: Agent, edit tx: Tx, id: PersonId, email: Email) {
-  // The unique index decides, since a lookup would miss someone who is being added just now.
+  // The unique index says whether it's taken, even by a request that overlaps this one.
   _ = tx.try_execute(
     "update {access.people(agent)} set email = {email} where id = {id}"
   ) catch error.Error { cause: :duplicate("person_email_key"), .. } {

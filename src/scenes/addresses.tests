@@ -1,11 +1,12 @@
 // Changing someone's address. Each scene starts from the same desk.
 import keys { KeyChecks }
-import server/scenarios { Reply, TestClient }
+import tasks
+import server/scenarios { Reply, TestClient, wait }
 import server/test_db
 import ./desk {
-  add_customer, add_person, agent, appoint, change_address, closed_ticket, company_of, contacts,
-  give_domain, has_support, ids, log_in, look_up, name_contact, open_ticket, place, raise, refusal,
-  with_server,
+  acquisition, add_customer, add_person, agent, appoint, carry_out, change_address, closed_ticket,
+  company_of, contacts, give_domain, has_support, ids, log_in, look_up, name_contact, open_ticket,
+  place, raise, refusal, with_server,
 }
 
 with scenarios
@@ -165,5 +166,118 @@ test "a new address only decides for someone placed by hand once the placement e
     expect has_support("ann@initech.com") and admin.get("/tickets").status() == 200
 
     expect agent().delete("/people/{ann}/placement").int_at("company_id") == initech
+  })
+}
+
+// ## Races and failures
+
+fn second_agent() -> TestClient {
+  log_in("kim", agent().post("/agents", `{"name":"Kim"}`).int_at("id"))
+}
+
+fn email_of(person: Int) -> Text { agent().get("/people/{person}").text_at("email") }
+
+test "of two agents who ask for one address at once, one is refused" {
+  with_desk(_ => {
+    asks = [(agent(), ann), (second_agent(), tom)]
+    replies = simulate(only: [], () => {
+      tasks.map(asks, ((client, person)) => change_address(client, person, "desk@globex.com"))
+    })
+
+    (winner, loser) = if replies[0].status() == 200 { (0, 1) } else { (1, 0) }
+    expect replies[winner].status() == 200 and refusal(replies[loser]) == "409 email_taken"
+    expect email_of(asks[winner].1) == "desk@globex.com"
+    expect email_of(asks[loser].1) == ["ann@acme.com", "tom@acme.com"][loser]
+  })
+}
+
+// Starts one request up to 4 ms before or after the other, so that either may get there first.
+fn overlap(
+  lead: Int,
+  first: concurrent fn() -> Reply,
+  second: concurrent fn() -> Reply,
+) -> (Reply, Reply) {
+  tasks.all(
+    () => {
+      wait(4ms)
+      first()
+    },
+    () => {
+      wait(500us * (8 + lead))
+      second()
+    },
+  )
+}
+
+test "of a change and a new person who ask for one address at once, one is refused" {
+  lead = each(-8..=8)
+  with_desk(_ => {
+    (changed, added) = overlap(
+      lead,
+      () => change_address(agent(), tom, "desk@globex.com"),
+      () => agent().post("/people", `{"email":"desk@globex.com","name":"Desk"}`),
+    )
+
+    if changed.status() == 200 {
+      expect refusal(added) == "409 email_taken" and email_of(tom) == "desk@globex.com"
+    } else {
+      expect refusal(changed) == "409 email_taken" and email_of(tom) == "tom@acme.com"
+      expect email_of(added.int_at("id")) == "desk@globex.com"
+    }
+  })
+}
+
+test "two people can't swap addresses by asking at once" {
+  with_desk(_ => {
+    stored = test_db.read_rows()
+    asks = [(ann, "tom@acme.com"), (tom, "ann@acme.com")]
+    refusals = simulate(only: [], () => {
+      tasks.map(asks, ((person, email)) => refusal(change_address(agent(), person, email)))
+    })
+
+    expect refusals == ["409 email_taken", "409 email_taken"] and test_db.read_rows() == stored
+  })
+}
+
+test "people who enter or leave a domain while it's sold end up where their addresses say" {
+  with_desk(_ => {
+    initech = add_customer("initech.com", 1)
+    statuses = simulate(only: [], () => tasks.map_index(3, i => match i {
+      0 => carry_out(acquisition("acme.com", initech)).status()
+      1 => change_address(agent(), ann, "ann@globex.com").status()
+      else => change_address(agent(), zed, "zed@acme.com").status()
+    }))
+
+    expect statuses == [200, 200, 200]
+    expect company_of(ann) == globex and company_of(zed) == initech
+  })
+}
+
+test "whatever fails, a change of address happens whole or not at all" {
+  set_time_limit(5m)
+  with_desk(admin => {
+    initech = add_customer("initech.com", 1)
+    before = agent().get("/people/{ann}").body
+    reply = simulate(() => change_address(agent(), ann, "ann@initech.com"))
+
+    if email_of(ann) == "ann@initech.com" {
+      expect company_of(ann) == initech and contacts(globex) == [con]
+      expect admin.get("/tickets").status() == 401
+    } else {
+      expect reply.end is not :status(200) and agent().get("/people/{ann}").body == before
+      expect admin.get("/tickets").status() == 200
+    }
+
+    expect change(ann, "ann@initech.com").int_at("company_id") == initech
+  })
+}
+
+test "a late repeat under an idempotency key doesn't undo a newer change" {
+  with_desk(_ => {
+    client = agent().with_header("idempotency-key", "the first change")
+    first = change_address(client, ann, "an@globex.com")
+    _ = change(ann, "ann@globex.com")
+    expect first.status() == 200 and change_address(client, ann, "an@globex.com").body == first.body
+    expect email_of(ann) == "ann@globex.com"
   })
 }

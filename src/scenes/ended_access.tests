@@ -5,8 +5,8 @@ import tasks
 import server/scenarios { TestClient, wait }
 import server/test_db
 import ./desk {
-  acquisition, add_contact, add_customer, agent, appoint, carry_out, file_claim, log_in,
-  open_ticket, place, release, with_server,
+  acquisition, add_contact, add_customer, agent, appoint, carry_out, change_address, file_claim,
+  log_in, open_ticket, place, release, with_server,
 }
 
 with scenarios
@@ -32,6 +32,7 @@ const agents_requests: [Request] = [
   Request { method: "POST", path: "/agents", body: `{"name":"Eve"}` },
   Request { method: "POST", path: "/accounts/2/token" },
   Request { method: "POST", path: "/tickets/1/close" },
+  Request { method: "PUT", path: "/people/2/email", body: `{"email":"bob@acme.com"}` },
   Request { method: "PUT", path: "/people/2/placement", body: `{"company_id":1}` },
   Request {
     method: "POST",
@@ -70,13 +71,20 @@ fn interrupt(client: TestClient, requests: [Request], meanwhile: fn()) -> (List<
   (statuses, test_db.read_rows() != stored)
 }
 
-type Ending = token_replaced | account_removed | placed_elsewhere | domain_sold | domain_released
+type Ending =
+  | token_replaced
+  | account_removed
+  | placed_elsewhere
+  | address_changed
+  | domain_sold
+  | domain_released
 
 fn end_access(account: Int, ending: Ending) {
   reply = match ending {
     :token_replaced => agent().post("/accounts/{account}/token", "")
     :account_removed => agent().delete("/accounts/{account}")
     :placed_elsewhere => place(1, 2)
+    :address_changed => change_address(agent(), 1, "ann@globex.com")
     :domain_sold => carry_out(acquisition("acme.com", 2))
     :domain_released => carry_out(release("acme.com"))
   }

@@ -4,9 +4,9 @@ import tasks
 import server/scenarios { Reply, TestClient, wait }
 import server/test_db
 import ./desk {
-  acquisition, add_customer, add_person, agent, appoint, carry_out, change_address, closed_ticket,
-  company_of, contacts, give_domain, has_support, ids, log_in, look_up, name_contact, open_ticket,
-  place, raise, refusal, with_server,
+  acquisition, add_administrator, add_customer, add_person, agent, appoint, carry_out,
+  change_address, closed_ticket, company_of, contacts, give_domain, has_support, ids, log_in,
+  look_up, name_contact, open_ticket, place, raise, refusal, with_server,
 }
 
 with scenarios
@@ -166,6 +166,19 @@ test "a new address only decides for someone placed by hand once the placement e
     expect has_support("ann@initech.com") and admin.get("/tickets").status() == 200
 
     expect agent().delete("/people/{ann}/placement").int_at("company_id") == initech
+  })
+}
+
+test "the old company isn't shown the new address, nor the new company the old tickets" {
+  with_desk(_ => {
+    old_admin = add_administrator("gil", globex)
+    new_admin = add_administrator("ida", add_customer("initech.com", 1))
+    _ = change(ann, "ann@initech.com")
+
+    expect old_admin.get("/people/{ann}").status() == 404
+    expect emails(old_admin.get("/tickets?person_id={ann}")) == ["ann@acme.com", "ann@acme.com"]
+    expect new_admin.get("/people/{ann}").text_at("email") == "ann@initech.com"
+    expect ids(new_admin.get("/tickets?person_id={ann}")).is_empty()
   })
 }
 

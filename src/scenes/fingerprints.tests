@@ -5,9 +5,9 @@ import tasks
 import server/scenarios { move_clock }
 import server/test_db
 import ./desk {
-  Deal, acquisition, add_contact, add_customer, add_person, agent, appoint, carry_out, close,
-  company_of, give_domain, ids, open_ticket, place, preview, raise, refusal, set_contract,
-  ticket_ids, with_server,
+  Deal, acquisition, add_contact, add_customer, add_person, agent, appoint, carry_out,
+  change_address, close, company_of, give_domain, ids, open_ticket, place, preview, raise, refusal,
+  set_contract, ticket_ids, with_server,
 }
 
 with scenarios
@@ -36,6 +36,9 @@ type Change =
   | ticket_replaced
   | person_added
   | person_placed
+  | address_changed
+  | address_left
+  | address_entered
   | contact_removed
   | administrator_appointed
   | allowance_raised
@@ -53,6 +56,9 @@ fn Sale.undergo(edit self, change: Change) {
     :ticket_replaced => expect close(@ticket).status() == 200 and raise(@ann).status() == 201
     :person_added => _ = add_person("cy@acme.com")
     :person_placed => expect place(@bo, @acme).status() == 200
+    :address_changed => expect change_address(agent(), @bo, "bob@eu.acme.com").status() == 200
+    :address_left => expect change_address(agent(), @bo, "bo@globex.com").status() == 200
+    :address_entered => expect change_address(agent(), @gus, "gus@acme.com").status() == 200
     :contact_removed => expect agent().delete("/companies/{@acme}/contacts/{@bo}").status() == 204
     :administrator_appointed => expect appoint(@bo, @acme).status() == 201
     :allowance_raised => expect set_contract(@globex, 3).status() == 204
@@ -87,6 +93,7 @@ test "work that a move doesn't affect leaves its preview good" {
   with_server(() => {
     sale = previewed_sale()
     _ = (open_ticket(sale.gus), add_person("cy@notacme.com"), add_customer("initech.com", 1))
+    expect change_address(agent(), sale.gus, "gustav@globex.com").status() == 200
     move_clock(1h)
     expect carry_out(sale.deal).status() == 200
   })

@@ -5,9 +5,9 @@ import keys { KeyChecks }
 import time { Date }
 import server/scenarios { Reply, TestClient, move_clock }
 import ./desk {
-  Deal, add_administrator, add_company, add_person, agent, appoint, carry_out, close, file_claim,
-  has_support, ids, log_in, name_contact, place, preview, raise, refusal, set_contract, ticket_ids,
-  verify, with_server,
+  Deal, add_administrator, add_company, add_person, agent, appoint, carry_out, change_address,
+  close, file_claim, has_support, ids, log_in, name_contact, place, preview, raise, refusal,
+  set_contract, ticket_ids, verify, with_server,
 }
 
 with scenarios
@@ -42,7 +42,10 @@ table domain_of(site: Site) -> Str {
   :gmail  => "gmail.com"
 }
 
-fn email_of(person: Person) -> Text { "p{person}@{domain_of(homes[person - 1])}" }
+// Everyone starts with the mailbox of their own number, at their home.
+data Address { mailbox: Person, site: Site }
+
+fn Address.email(self) -> Text { "p{@mailbox}@{domain_of(@site)}" }
 
 // Days count from the one that the scene begins on.
 fn date_of(day: Int) -> Text {
@@ -83,6 +86,7 @@ type Action =
   | release(Site)
   | place(Member, Company)
   | end_placement(Member)
+  | change_address(Person, Address)
   | set_contract(Company, Places, Term)
   | next_day
   | name_contact(Member)
@@ -93,13 +97,14 @@ type Action =
 
 type Actions = List<Action> where it.size <= 12
 
-data Ticket { id: Int, person: Person, company: Company, is_open: Bool = true }
+data Ticket { id: Int, person: Person, address: Address, company: Company, is_open: Bool = true }
 
 data Account { client: TestClient, person: Person, company: Company, has_ended: Bool = false }
 
 data Model {
   today: Int = 0,
   owners: Map<Site, Company> = Map(),
+  new_addresses: Map<Person, Address> = Map(),
   placed: Map<Person, Company> = Map(),
   allowances: Map<Company, Places> = Map(),
   terms: Map<Company, (Int, Int)> = Map(),
@@ -116,8 +121,12 @@ fn Model.owner(self, site: Site) -> Company? {
   }
 }
 
+fn Model.address_of(self, person: Person) -> Address {
+  @new_addresses.get(person) else Address { mailbox: person, site: homes[person - 1] }
+}
+
 fn Model.company_of(self, person: Person) -> Company? {
-  @placed.get(person) else @owner(homes[person - 1])
+  @placed.get(person) else @owner(@address_of(person).site)
 }
 
 fn Model.is_in_force(self, company: Company) -> Bool {
@@ -189,6 +198,11 @@ fn Model.act(edit self, action: Action) {
       expect_status(agent().delete("/people/{person}/placement"), true)
       _ = @placed.swap_remove(person)
     }
+    :change_address(person, address) => {
+      is_free = persons.all(other => other == person or @address_of(other) != address)
+      expect_status(change_address(agent(), person, address.email()), is_free)
+      if is_free { @new_addresses[person] = address }
+    }
     :set_contract(company, places, term) => {
       fits = @taken(company) <= places
       (first, last) = (@today + term.first, @today + term.last)
@@ -228,7 +242,12 @@ fn Model.act(edit self, action: Action) {
       reply = raise(person)
       expect_status(reply, @has_support(person))
       if @has_support(person) and @company_of(person) is some(company) {
-        @tickets.push(Ticket { id: reply.int_at("id"), person, company })
+        @tickets.push(Ticket {
+          id: reply.int_at("id"),
+          person,
+          address: @address_of(person),
+          company,
+        })
       }
     }
     :close_first_of(person) => for edit ticket in @tickets {
@@ -403,11 +422,17 @@ fn Model.expect_view(self, client: TestClient, company: Company, filter: Str) {
   expect ids(listed) == members
   for at, person in members {
     expect listed.json_at("items.{at}.is_placed_by_hand") == "{@placed.has(person)}"
+    expect listed.text_at("items.{at}.email") == @address_of(person).email()
   }
 
   expect ids(client.get("/companies/{company}/contacts"))
     == persons.filter(p => @contacts.get(p) == company)
-  expect ids(client.get("/tickets{filter}")) == @tickets_of(company)
+
+  tickets = client.get("/tickets{filter}")
+  expect ids(tickets) == @tickets_of(company)
+  for at, ticket in @tickets.filter(raised => raised.company == company) {
+    expect tickets.text_at("items.{at}.email") == ticket.address.email()
+  }
 }
 
 // This leaves each kind of move something to do.
@@ -481,6 +506,21 @@ test "it agrees about a company that's split up and then bought" {
   ])
 }
 
+test "it agrees about addresses that change before and after their domains move" {
+  play([
+    :change_address(6, Address { mailbox: 6, site: :acme }),
+    :change_address(4, Address { mailbox: 5, site: :eu }),  // This is taken.
+    :change_address(4, Address { mailbox: 6, site: :eu }),
+    :change_address(1, Address { mailbox: 1, site: :eu }),
+    :change_address(9, Address { mailbox: 9, site: :lab }),
+    :change_address(7, Address { mailbox: 7, site: :globex }),
+    :hand_over(:eu, :acquisition, 3, holds_first_back: false),
+    :hand_over(:globex, :acquisition, 3, holds_first_back: false),
+    :change_address(6, Address { mailbox: 7, site: :lab }),
+    :release(:eu),
+  ])
+}
+
 fn play(actions: [Action]) {
   with_server(() => {
     var model = Model {}
@@ -490,7 +530,10 @@ fn play(actions: [Action]) {
       model.accounts.push(Account { client, person: company, company })
     }
 
-    for person in persons[companies.size..] { expect add_person(email_of(person)) == person }
+    for person in persons[companies.size..] {
+      expect add_person(model.address_of(person).email()) == person
+    }
+
     for action in opening { model.act(action) }
     for action in actions {
       model.act(action)
@@ -498,7 +541,7 @@ fn play(actions: [Action]) {
     }
 
     for person in persons {
-      expect has_support(email_of(person)) == model.has_support(person)
+      expect has_support(model.address_of(person).email()) == model.has_support(person)
     }
   })
 }

@@ -22,7 +22,8 @@ desk_work() {
   send PUT "/companies/3/contacts/$ida"
   send POST /tickets "{\"person_id\":$ida,\"subject\":\"Broken\"}"
   send POST /people "{\"email\":\"p$1@initech.com\",\"name\":\"Pat\"}"
-  send GET '/callers?email=ida@initech.com'
+  send PUT "/people/$ida/email" "{\"email\":\"ida$1@initech.com\"}"
+  send GET "/callers?email=ida$1@initech.com"
   send DELETE "/people/$ida/placement"
 }
 expect_people() { [ "$(sql "select count(*) from person where company_id = $1")" = "$2" ]; }

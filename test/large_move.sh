@@ -1,7 +1,7 @@
 #!/bin/bash
 # Verifies and then moves a domain with 100,000 people, 10,000 named contacts and 100,000 tickets,
-# through the built program, and reads the lists at that size. The desk keeps working during the
-# move. PEOPLE can ask for more.
+# through the built program, and reads the lists and changes addresses at that size. The desk keeps
+# working during the move. PEOPLE can ask for more.
 set -euo pipefail
 people=${PEOPLE:-100000}
 contacts=$((people / 10))
@@ -49,6 +49,18 @@ done
 
 call GET "/callers?email=p$((people - 1))@site999.acme.com"
 expect '.company.name == "Globex" and .has_support'
+
+# A contact gets the longest address, with the most labels, in the largest body. The release below
+# has to find them by it.
+longest=$(printf 'a%.0s' {1..64})@$(printf 'a.%.0s' {1..121})bb.acme.com
+call PUT "/people/$((people - 1))/email" "$(printf '%-65536s' "{\"email\":\"$longest\"}")"
+expect ".email == \"$longest\" and .company_id == 2 and .is_named_contact"
+
+# Twenty people are all given one address at once.
+(for id in {1..20}; do send PUT "/people/$id/email" '{"email":"desk@acme.com"}' & done; wait) \
+  | cut -c1-3 | jq -s sort > reply.json
+expect '. == [200, (range(19) | 409)]'
+
 call POST /moves '{"domain":"acme.com","kind":"release"}'
 expect "(.lose_support | length) == $contacts - 1"
 grep VmHWM "/proc/$server/status" || true

@@ -3,7 +3,7 @@
 import error
 import json { Json }
 import sql { Rows }
-import server/db { Page, Tx }
+import server/db { Db, Page, Tx }
 import server/http { Created }
 import server/verbs { Verbs }
 import ./access { Agent, CompanyId, Credential, PersonId, User }
@@ -88,6 +88,34 @@ fn add_domains(agent: Agent, edit tx: Tx, id: PersonId, email: Email) {
 data NewAddress is Json { email: Email }
 
 fn change_address(agent: Agent, edit tx: Tx, id: PersonId, new: NewAddress) -> Person {
+  // It saves the address that was sent, for the person who was asked for, unless they have it.
+  claim before save_address(_, _, whose, email) {
+    last find(_, _, id) returned found and whose == found.id and email == new.email
+  }
+
+  claim before Db.write() {
+    last find(_, _, id) returned found and found.email != new.email
+  }
+
+  claim if succeeds { result.email == new.email or save_address returned _ }
+
+  // Nobody has to be set up again but that person, and only if they go to another company or none.
+  claim before rehome(_, _, ids, company) {
+    last find(_, _, id) returned found
+      and ids == [found.id]
+      and company != found.company_id
+      and not (found.is_placed_by_hand and found.company_id is not none)
+  }
+
+  // Their new address says which.
+  claim before rehome(_, _, _, company) {
+    last domains.verified_over returned verified
+      and company == membership.company_of(verified, new.email.domain)
+  }
+
+  // It changes no ticket, since a statement that writes one has to get the table from there.
+  claim never uses access.tickets
+
   person = find(agent.user, edit tx, id)
   if person.email == new.email { return person }
 

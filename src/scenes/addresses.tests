@@ -3,6 +3,7 @@ import keys { KeyChecks }
 import tasks
 import server/scenarios { Reply, TestClient, wait }
 import server/test_db
+import ../database
 import ./desk {
   acquisition, add_administrator, add_customer, add_person, agent, appoint, carry_out,
   change_address, closed_ticket, company_of, contacts, give_domain, has_support, ids, log_in,
@@ -268,10 +269,27 @@ test "people who enter or leave a domain while it's sold end up where their addr
 
 test "whatever fails, a change of address happens whole or not at all" {
   set_time_limit(5m)
+  expect_all_or_nothing(() => simulate(() => change_address(agent(), ann, "ann@initech.com")))
+}
+
+test "it does even if it's saved after the agent's connection is lost" {
+  expect_all_or_nothing(
+    () => simulate(
+      replay: "random_fault(step, 1), random_fault(step, 3), order(4077154656), dice(823455234727)",
+      () => change_address(agent(), ann, "ann@initech.com"),
+    )
+  )
+}
+
+fn expect_all_or_nothing(send_ann_to_initech: fn() -> Reply) {
   with_desk(admin => {
     initech = add_customer("initech.com", 1)
     before = agent().get("/people/{ann}").body
-    reply = simulate(() => change_address(agent(), ann, "ann@initech.com"))
+    reply = send_ann_to_initech()
+
+    // A write goes on without its client, so until it has to be over, only one read is consistent.
+    meanwhile = agent().get("/people/{ann}").body
+    wait(database.time_limit)
 
     if email_of(ann) == "ann@initech.com" {
       expect company_of(ann) == initech and contacts(globex) == [con]
@@ -281,7 +299,9 @@ test "whatever fails, a change of address happens whole or not at all" {
       expect admin.get("/tickets").status() == 200
     }
 
-    expect change(ann, "ann@initech.com").int_at("company_id") == initech
+    retried = change(ann, "ann@initech.com")
+    expect retried.int_at("company_id") == initech
+    expect meanwhile == retried.body or (meanwhile == before and reply.end is not :status(200))
   })
 }
 

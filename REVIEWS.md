@@ -58,3 +58,60 @@ Each of these follows README.md or NOTES.md, and each was seen.
 - Agents' routes and another company's rows, with an administrator's token.
 - Buying a company of 500,000 people with 250,000 open tickets, which took 50 seconds. A kill during
   such a move saved nothing, and its repeat after a restart saved it all.
+
+## 2027-01-08, of 9dc9d8c
+This one looked where the last didn't: upgrades, a failing database, a desk with a long history, and
+the gaps that README.md and NOTES.md name. No new bug was found. The code hasn't changed since the
+last review, so its bug and its questions still stand.
+
+### For the owner to decide
+Each of these was seen, and an owner could have meant it.
+1. **A removed agent can still get in with a token that they issued.** Kim calls
+   `POST /accounts/3/token` for Lee, another agent, and keeps the reply. Once Kim's account is
+   removed her own token gets 401, but that one still reads every ticket. `GET /accounts` doesn't say
+   who issued a token. Should removing an agent end the tokens that they issued, or list them?
+2. **Replacing a token isn't safe to retry,** though README.md says that a write with an
+   `Idempotency-Key` is. A repeat under the same key makes a second token, and the first then gets
+   401. An agent who replaces their own and loses the reply gets 401 on the retry, and is locked out
+   until another agent helps. Should README.md name this exception?
+3. **A claim left pending by a company that was bought whole still verifies for it.** Acme claims
+   acme.de, Globex buys the whole of Acme, and an agent then verifies the claim. It gets 200, and
+   de@acme.de joins the emptied Acme. The deal's reply doesn't list the claim. Should it, or should
+   pending claims go to the buyer?
+4. **Buying a domain doesn't say which subdomains stay behind.** Acme has verified acme.com and
+   eu.acme.com. The preview of an acquisition of acme.com mentions neither eu.acme.com, nor Acme's
+   contact there, nor her open ticket. Should it list them, as it does people placed by hand?
+5. **The reply to a large move can be lost for good.** A client timed out during a move of 500,000
+   people, which was then saved. Its retry got 409 `already_done`, and no route shows a past move. So
+   an agent who didn't keep a preview can't tell who lost support or stopped being an administrator.
+6. **On an upgraded desk, a release can hand people to whoever still holds a suffix.** One company
+   has com.es from an old build, and another has foo.com.es. Releasing foo.com.es gets 200, and
+   a@foo.com.es joins the first. Should that be refused until com.es has been released?
+7. **A mistyped or empty filter is ignored.** For an agent, `GET /tickets?companyid=2` and
+   `?company_id=` both list other companies' tickets, and `GET /people?email=ann@acme.com` lists
+   everyone. A script that passes such a list on to a customer would leak it. `POST /moves` also goes
+   ahead if a wrong `fingerprint` is put in the query. An unknown field in a body gets 400.
+
+### What else was tried
+- Upgrading a database that was filled by the build of e9fc214, and held public domains and suffixes.
+  Three new copies started at once while the old one served. Tokens and idempotency keys carried
+  over, an old fingerprint was refused as stale, and the old build could still start afterwards.
+- A dump and a restore. The allowance and the public list were still enforced.
+- Cutting the database's connections 2,875 times, with extra cuts at commits, while four callers
+  raised tickets, changed addresses and made 613 moves, retrying under their keys. Nothing was lost or
+  done twice, and each move matched its preview.
+- Freezing one of two copies during a move of 100,000 people, and stopping one with SIGTERM. The
+  other's writes all succeeded, and the move was saved once.
+- A desk of 20,000 companies, 700,000 people and 2 million tickets, loaded by SQL. Each list that was
+  tried took under a second, and buying a small company under 0.1 s. With 64 requests at once from
+  one administrator, looking up a caller took 2 s, and an agent could still remove the account.
+- Moving 500,000 of those people while 80 callers wrote to two copies. Reads went on and nothing was
+  refused, but writes waited up to 84 s, and a move straight after another took six minutes. That's
+  within NOTES.md's limits, and about twice README.md's figures. Of eight such previews at once, one
+  got 503.
+- Sixteen callers importing people, contacts and tickets through the API, and moving a company there
+  and back straight after its contacts had grown from none to 30,000.
+- With 200,000 public domains, a claim and a verification each took under a second, and a spin-off of
+  100 new subdomains took 19 s.
+- Servers 14 hours ahead of UTC and 12 behind, the years 1 and 9999, the largest allowance, paging
+  through odd domain names, and using a cursor from another company or from before a move.

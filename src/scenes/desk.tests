@@ -58,8 +58,12 @@ pub fn company_of(person: Int) -> Int? {
   agent().get("/people/{person}").json_at("company_id").to_int()
 }
 
+pub fn ask_for_token(client: TestClient, account: Int) -> Reply {
+  client.post("/accounts/{account}/token", "")
+}
+
 pub fn log_in(name: Str, account: Int) -> TestClient {
-  with_token(name, agent().post("/accounts/{account}/token", "").text_at("token"))
+  with_token(name, ask_for_token(agent(), account).text_at("token"))
 }
 
 pub fn appoint(person: Int, company: Int) -> Reply {
@@ -121,6 +125,27 @@ pub fn open_ticket(person: Int) -> Int { raise(person).int_at("id") }
 pub fn close(ticket: Int) -> Reply { agent().post("/tickets/{ticket}/close", "") }
 
 pub fn closed_ticket(person: Int) -> Int { close(open_ticket(person)).int_at("id") }
+
+// Acme (1) and Globex (2) each have a contact with a ticket. Accounts 2 and 3 are the agents Kim and
+// Lee, who are returned. Accounts 4 and 5 are the contacts Ann and Gus, who have no tokens yet.
+pub fn set_up_small_desk() -> (TestClient, TestClient) {
+  for name in ["Kim", "Lee"] {
+    expect agent().post("/agents", json.object().put("name", name).finish()).status() == 201
+  }
+
+  for (name, domain) in [("ann", "acme.com"), ("gus", "globex.com")] {
+    company = add_company(domain)
+    give_domain(company, domain)
+    terms = `{"plan":"Gold","allowance":2,"starts_on":"2020-01-01"}`
+    expect agent().put("/companies/{company}/contract", terms).status() == 204
+
+    contact = add_contact("{name}@{domain}", company)
+    _ = open_ticket(contact)
+    expect appoint(contact, company).status() == 201
+  }
+
+  (log_in("kim", 2), log_in("lee", 3))
+}
 
 pub data Deal is Json {
   domain: Text? = none,

@@ -1,6 +1,7 @@
 // Who may issue a token, and what becomes of it when they're removed.
 import json
 import keys { KeyChecks }
+import tasks
 import server/scenarios { TestClient }
 import ./desk { agent, ask_for_token, ids, refusal, set_up_small_desk, with_server, with_token }
 
@@ -60,4 +61,84 @@ test "removing an agent ends the current tokens that they issued, and leaves tho
 
     expect statuses([issue(lee, 4)]) == [200]
   })
+}
+
+test "a token that an agent asks for as they're being removed never works" {
+  account = each(2, 4)
+  with_server(() => {
+    (kim, lee) = set_up_small_desk()
+    (asked, removed) = simulate(only: [], () => {
+      tasks.all(() => ask_for_token(kim, account), () => lee.delete("/accounts/2"))
+    })
+
+    expect removed.status() == 204
+    if asked.status() != 401 {
+      expect statuses([with_token("kept", asked.text_at("token"))]) == [401]
+    }
+  })
+}
+
+// The accounts of the small desk. Up to 3 are agents.
+type AccountId = Int where 1 <= it <= 5
+
+// `by` picks one of the agents' tokens that still work.
+type Step = issue(by: u8, AccountId) | remove(by: u8, AccountId)
+type Steps = List<Step> where it.size <= 10
+
+// Kim and Lee each issue a token, and are both removed in the end.
+const opening: List<Step> = [:issue(by: 0, 4), :issue(by: 1, 5)]
+const ending: List<Step> = [:remove(by: 0, 2), :remove(by: 0, 3)]
+
+// Whoever issues a token keeps a copy.
+data Token { client: TestClient, account: Int, issuer: Int, works: Bool = true }
+
+test "a token works until it's replaced, or its account or its issuer is removed" (steps: Steps) {
+  set_time_limit(5m)
+  with_server(() => {
+    (kim, lee) = set_up_small_desk()
+    var removed = Set<Int>()
+    var tokens: List<Token> = [
+      Token { client: kim, account: 2, issuer: 1 },
+      Token { client: lee, account: 3, issuer: 1 },
+    ]
+
+    for step in opening + steps + ending {
+      usable = tokens.filter(token => token.works and token.account <= 3)
+      agents = usable.map(token => (copy token.client, token.account)) + [(agent(), 1)]
+
+      match step {
+        :issue(by, account) => {
+          (client, issuer) = agents[Int(by) % agents.size]
+          reply = ask_for_token(client, account)
+          may = issuer == 1 or issuer == account or account > 3
+          expect reply.status() == status_for(account, removed, if may { 201 } else { 403 })
+          if reply.status() == 201 {
+            for edit token in tokens { token.works = token.works and token.account != account }
+            tokens.push(Token {
+              client: with_token("kept", reply.text_at("token")),
+              account,
+              issuer,
+            })
+          }
+        }
+        :remove(by, account) => {
+          reply = agents[Int(by) % agents.size].0.delete("/accounts/{account}")
+          expect reply.status() == status_for(account, removed, 204)
+          if reply.status() == 204 { removed.add(account) }
+        }
+      }
+
+      for edit token in tokens {
+        if removed.has(token.account) or removed.has(token.issuer) { token.works = false }
+        expect token.client.get("/tickets").status() == if token.works { 200 } else { 401 }
+      }
+
+      current = tokens.filter(token => token.works)
+      expect issuers() == current.map(token => (token.account, token.issuer)).sorted()
+    }
+  })
+}
+
+fn status_for(account: Int, removed: Set<Int>, otherwise: Int) -> Int {
+  if account == 1 { 409 } else if removed.has(account) { 404 } else { otherwise }
 }

@@ -17,6 +17,7 @@
 11. An address belongs to one person at most, even when two agents ask for it at once.
 12. Changing my address changes nobody else, and no ticket.
 13. A change of address happens all at once or not at all.
+14. Once an agent is removed, no token that they issued works, even one that they asked for as they were being removed. That leaves out tokens from before issuers were recorded.
 
 ## Other rules
 ### Domains

@@ -66,7 +66,7 @@ pub User is verbs.Caller<Credential> {
   }
 }
 
-pub check Agent { pub readonly user: User }
+pub check Agent { pub readonly account: AccountId, pub readonly user: User }
 
 pub Agent is verbs.Caller<Credential> {
   checks = ["account", "agent"]
@@ -74,10 +74,11 @@ pub Agent is verbs.Caller<Credential> {
 
   fn admit(take by: SignedIn<Credential>, _given: (), edit tx: Tx) -> Agent {
     claim if succeeds { result.user.reach is :every_company }
+    claim if succeeds { result.account == by.id.account }
 
     user = admit_user(by, edit tx)
     if user.reach is not :every_company { fail error.forbidden() }
-    Agent { user }
+    Agent { account: by.id.account, user }
   }
 }
 

@@ -27,6 +27,7 @@ data Account is Json, Row {
   role: Role,
   company_id: CompanyId?,
   person_id: PersonId?,
+  token_issued_by: AccountId?,  // A token from before this was recorded has none.
 }
 
 data NewAgent is Json { name: Name }
@@ -63,16 +64,30 @@ fn list_accounts(agent: Agent, edit tx: Tx, filter: OfCompany, paging: Paging) -
   tx.page<Account>(rows, "id", paging.page())
 }
 
+// An agent may have kept the tokens that they issued, so those end too.
 fn remove_account(agent: Agent, edit tx: Tx, id: AccountId) {
   refuse_first_agent(id)
+  tx.execute("""
+    update {access.accounts(agent)} set token_hash = null, token_issued_by = null
+    where token_issued_by = {id}
+    """)
   tx.must_change("delete from {access.accounts(agent)} where id = {id}")
 }
 
 // The account's last token stops working.
 fn replace_token(agent: Agent, edit tx: Tx, id: AccountId) -> http.Response {
   refuse_first_agent(id)
+  account = error.found(tx.find<Account>(access.accounts(agent), id))
+  is_another_agent = account.role == :agent and id != agent.account
+  if is_another_agent and agent.account != access.first_agent {
+    fail error.forbidden("Only account 1 may issue a token for another agent.")
+  }
+
   token = auth.new_token()
-  tx.must_change("update {access.accounts(agent)} set token_hash = {token.hash} where id = {id}")
+  tx.must_change("""
+    update {access.accounts(agent)} set token_hash = {token.hash}, token_issued_by = {agent.account}
+    where id = {id}
+    """)
   http.json_with_token(201, "token", token)
 }
 

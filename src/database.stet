@@ -264,5 +264,19 @@ pub Migrations is db.Schema {
         where is_placed_by_hand
         """,
     ),
+    // The foreign key refuses to remove an agent while a token that they issued still works. An
+    // older build mustn't start, since it would replace a token and leave the last one's issuer.
+    db.step(
+      "add_token_issuer",
+      """
+        alter table account
+          add column token_issued_by bigint references account,
+          add constraint only_a_token_has_an_issuer
+            check (token_issued_by is null or token_hash is not null),
+          add constraint agent_token_has_allowed_issuer
+            check (role <> 'agent' or token_issued_by in (1, id));
+        create index account_by_token_issuer on account (token_issued_by)
+        """,
+    ).block_rollback(),
   ]
 }

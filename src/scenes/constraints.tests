@@ -5,7 +5,7 @@ import server/scenarios
 import server/test_db
 import ./desk {
   add_contact, add_customer, add_person, appoint, closed_ticket, company_of, open_ticket,
-  with_server,
+  with_server, ask_for_token, set_up_small_desk,
 }
 
 with scenarios
@@ -123,6 +123,21 @@ test "the database refuses a provider's domain that isn't listed" {
             .contains("verified_domain_is_not_a_provider")
         }
       }
+    }
+  })
+}
+
+test "the database refuses a token that outlasts its issuer, or that they couldn't issue" {
+  with_server(() => {
+    (kim, _) = set_up_small_desk()
+    expect ask_for_token(kim, 4).status() == 201
+
+    with db.Pool = db.new_pool(), db.Db = test_db.of_scene() {
+      expect refusal("delete from account where id = 2").contains("account_token_issued_by_fkey")
+      expect refusal("update account set token_issued_by = 2 where id = 3")
+        .contains("agent_token_has_allowed_issuer")
+      expect refusal("update account set token_hash = null where id = 4")
+        .contains("only_a_token_has_an_issuer")
     }
   })
 }

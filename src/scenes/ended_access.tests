@@ -6,7 +6,7 @@ import server/scenarios { TestClient, wait }
 import server/test_db
 import ./desk {
   acquisition, add_contact, add_customer, agent, appoint, carry_out, change_address, file_claim,
-  log_in, open_ticket, place, release, with_server,
+  log_in, open_ticket, place, release, with_server, ask_for_token, with_token,
 }
 
 with scenarios
@@ -108,6 +108,16 @@ test "an administrator whose access ends can't finish a request" {
 test "an agent whose access ends can't finish a request" {
   ending = each(Ending.token_replaced, Ending.account_removed)
   expect_shut_out(kim, each(administrators_requests, agents_requests), ending)
+}
+
+test "a request can't be finished once the agent who issued its token is removed" {
+  with_server(() => {
+    set_up()
+    kept = with_token("kept", ask_for_token(log_in("kim", kim), ann).text_at("token"))
+    (statuses, has_saved) =
+      interrupt(kept, administrators_requests, () => end_access(kim, :account_removed))
+    expect statuses == administrators_requests.map(_ => 401) and not has_saved
+  })
 }
 
 test "the same requests succeed if it's someone else's token that's replaced" {

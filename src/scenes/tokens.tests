@@ -1,8 +1,13 @@
 // Who may issue a token, and what becomes of it when they're removed.
 import json
 import keys { KeyChecks }
+import sql
 import tasks
+import server/db { Schema }
 import server/scenarios { TestClient }
+import server/test_db
+import ../database
+import ../main
 import ./desk { agent, ask_for_token, ids, refusal, set_up_small_desk, with_server, with_token }
 
 with scenarios
@@ -60,6 +65,20 @@ test "removing an agent ends the current tokens that they issued, and leaves tho
     }
 
     expect statuses([issue(lee, 4)]) == [200]
+  })
+}
+
+test "a token from before issuers were recorded keeps working, and has none" {
+  inserts: [Sql] = [
+    "insert into account (name, role) values ('Kim', 'agent')",
+    "insert into account (name, role, token_hash) values ('Lee', 'agent', sha256('an-old-token-of-lee'))",
+  ]
+
+  test_db.run(main.main, database.Migrations.steps[..22], inserts: inserts, () => {
+    lee = with_token("lee", "an-old-token-of-lee")
+    expect agent().delete("/accounts/2").status() == 204
+    expect statuses([lee]) == [200] and issuers().is_empty()
+    expect statuses([issue(lee, 3), lee]) == [200, 401] and issuers() == [(3, 3)]
   })
 }
 

@@ -40,3 +40,55 @@ test "a move with a fingerprint in its query is refused, and changes nothing" {
     expect test_db.read_rows() == stored
   })
 }
+
+// Returns a method and a path for each route, including any that are added later.
+fn routes() -> List<(Text, Text)> {
+  served = scenarios.served_routes().filter(((_, pattern)) => pattern != "/healthz")
+  expect not served.is_empty()
+  served.map(((method, pattern)) => (copy method, scenarios.fill_in_path(pattern, ["2"])[0]))
+}
+
+// A route that takes one of these names can't use its value, so it has to refuse that too.
+const unusable: Str = """
+  after=! limit=! limit= email=! email= status=! status= person_id=! person_id= company_id=!
+  company_id= company_id companyid=2 Company_id=2 company_id[]=2 id=2 fingerprint=wrong other= =2
+  """
+
+test "no route ignores a parameter" {
+  set_time_limit(2m)
+  with_server(() => {
+    _ = set_up_small_desk()
+    stored = test_db.read_rows()
+    for (method, path) in routes() {
+      for query in unusable.words() {
+        reply = agent().call(method, "{path}?{query}", "")
+        expect reply.status() == 400 and reply.text_at("error").starts_with(query.cut('=').0)
+      }
+    }
+
+    expect test_db.read_rows() == stored
+  })
+}
+
+test "an unknown name is refused, even after known ones" (name: Text, value: Text) {
+  if "company_id person_id status after limit".words().has(name) { return }
+
+  with_server(() => {
+    query = "company_id=2&after=&{name.percent_encode()}={value.percent_encode()}"
+    expect_refused(agent().get("/tickets?{query}"), name)
+  })
+}
+
+test "on every route, a caller who isn't let in hears that first" {
+  with_server(() => {
+    _ = set_up_small_desk()
+    ann = log_in("ann", 4)
+    for (method, path) in routes() {
+      expect anonymous().call(method, "{path}?other=1", "").status() == 401
+
+      is_for_agents = ann.call(method, path, "").status() == 403
+      expect ann.call(method, "{path}?other=1", "").status()
+        == if is_for_agents { 403 } else { 400 }
+    }
+  })
+}

@@ -18,6 +18,7 @@
 12. Changing my address changes nobody else, and no ticket.
 13. A change of address happens all at once or not at all.
 14. Once an agent is removed, no token that they issued works, even one that they asked for as they were being removed. That leaves out tokens from before issuers were recorded.
+15. A query parameter that I send is used or refused, and never ignored, except by the health check.
 
 ## Other rules
 ### Domains

@@ -11,6 +11,7 @@ import server/http { SignedIn }
 import server/row_ids { Id }
 import server/tables
 import server/verbs
+import ./parameters
 
 // ## Callers
 
@@ -56,13 +57,18 @@ pub fn sign_in(request: http.SignInRequest, admin_token: keys.Key) -> auth.SignI
 
 type Reach = every_company | only(CompanyId)
 
+// Every route but the health check admits a User or an Agent, so that's where its query is checked.
+pub data Given { request: http.Request }
+
 // An agent, who reaches every company's rows, or an administrator, who reaches their own company's.
 pub check User { reach: Reach }
 
 pub User is verbs.Caller<Credential> {
   checks = ["account"]
-  fn admit(take by: SignedIn<Credential>, _given: (), edit tx: Tx) -> User {
-    admit_user(by, edit tx)
+  fn admit(take by: SignedIn<Credential>, given: Given, edit tx: Tx) -> User {
+    user = admit_user(by, edit tx)
+    parameters.check_query(given.request)
+    user
   }
 }
 
@@ -72,12 +78,13 @@ pub Agent is verbs.Caller<Credential> {
   checks = ["account", "agent"]
   role = Int(Role.agent)
 
-  fn admit(take by: SignedIn<Credential>, _given: (), edit tx: Tx) -> Agent {
+  fn admit(take by: SignedIn<Credential>, given: Given, edit tx: Tx) -> Agent {
     claim if succeeds { result.user.reach is :every_company }
     claim if succeeds { result.account == by.id.account }
 
     user = admit_user(by, edit tx)
     if user.reach is not :every_company { fail error.forbidden() }
+    parameters.check_query(given.request)
     Agent { account: by.id.account, user }
   }
 }

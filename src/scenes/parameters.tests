@@ -2,7 +2,7 @@
 import keys { KeyChecks }
 import server/scenarios { Reply, anonymous }
 import server/test_db
-import ./desk { agent, ids, log_in, set_up_small_desk, with_server }
+import ./desk { agent, ids, log_in, refusal, set_up_small_desk, with_server }
 
 with scenarios
 with Keys, KeyChecks = desk.fake_keys()
@@ -41,6 +41,38 @@ test "a move with a fingerprint in its query is refused, and changes nothing" {
   })
 }
 
+test "a repeat under an idempotency key is refused if it adds a parameter" {
+  with_server(() => {
+    client = agent().with_header("idempotency-key", "add Acme")
+    expect client.post("/companies", `{"name":"Acme"}`).status() == 201
+    expect_refused(client.post("/companies?name=Globex", `{"name":"Acme"}`), "name")
+  })
+}
+
+test "each list takes its filters, and can be read a page at a time" {
+  with_server(() => {
+    _ = set_up_small_desk()
+    for (list, has_more) in [
+      ("/accounts?company_id=2&", false),
+      ("/claims?company_id=2&status=verified&", false),
+      ("/companies?", true),
+      ("/companies/2/contacts?", false),
+      ("/domains?company_id=2&", false),
+      ("/people?company%5Fid=2&", false),
+      ("/public-domains?&", true),
+      ("/tickets?company_id=2&person_id=2&status=open&", false),
+    ] {
+      expect agent().call("HEAD", "{list}limit=1", "").status() == 200
+      first = agent().get("{list}after=&limit=1")
+      expect first.int_at("items.size") == 1 and first.contains(`"next":"`) == has_more
+      if has_more {
+        second = agent().get("{list}after={first.text_at("next")}")
+        expect second.json_at("items.0") == agent().get(list).json_at("items.1")
+      }
+    }
+  })
+}
+
 // Returns a method and a path for each route, including any that are added later.
 fn routes() -> List<(Text, Text)> {
   served = scenarios.served_routes().filter(((_, pattern)) => pattern != "/healthz")
@@ -75,7 +107,9 @@ test "an unknown name is refused, even after known ones" (name: Text, value: Tex
 
   with_server(() => {
     query = "company_id=2&after=&{name.percent_encode()}={value.percent_encode()}"
-    expect_refused(agent().get("/tickets?{query}"), name)
+    reply = agent().get("/tickets?{query}")
+    expect refusal(reply) == "400 unknown_name"
+    if name != "" { expect reply.text_at("field") == name }
   })
 }
 

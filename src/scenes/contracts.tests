@@ -3,7 +3,7 @@ import tasks
 import server/scenarios
 import ./desk {
   add_administrator, add_company, add_contact, add_customer, add_person, agent, contacts,
-  name_contact, place, refusal, set_contract, with_server,
+  name_contact, place, refusal, set_contract, with_server, has_support, set_up_small_desk,
 }
 
 with scenarios
@@ -48,6 +48,44 @@ test "a contract's terms have to make sense" {
     expect agent().put("/companies/{acme}/contract", year_zero).status() == 400
     expect agent().get("/companies/{acme}/contract").status() == 404
     expect set_contract(acme, Int.max_value(), "9999-12-31").status() == 204
+  })
+}
+
+const yesterday: Str = "2027-02-28"
+const today: Str = "2027-03-01"
+const tomorrow: Str = "2027-03-02"
+
+test "a contract that's in force can't be replaced by one that starts later" {
+  with_server(() => {
+    _ = set_up_small_desk()
+    before = agent().get("/companies/1/contract").body
+    for allowance in [2, 0] {
+      expect refusal(set_contract(1, allowance, starts_on: tomorrow)) == "409 contract_in_force"
+    }
+
+    expect agent().get("/companies/1/contract").body == before and has_support("ann@acme.com")
+    expect set_contract(1, 2, starts_on: today).status() == 204 and has_support("ann@acme.com")
+  })
+}
+
+test "an early renewal whose terms make no sense gets 400 first" {
+  with_server(() => {
+    acme = add_customer("acme.com", 2)
+    expect set_contract(acme, -1, starts_on: tomorrow).status() == 400
+    expect set_contract(acme, 2, ends_on: today, starts_on: tomorrow).status() == 400
+
+    with_nul = `{"plan":"Gold\u0000","allowance":2,"starts_on":"2027-03-02"}`
+    expect agent().put("/companies/{acme}/contract", with_nul).status() == 400
+  })
+}
+
+test "a contract may start later if none is in force" {
+  with_server(() => {
+    _ = set_up_small_desk()
+    expect set_contract(1, 2, ends_on: yesterday, starts_on: "2020-01-01").status() == 204
+    expect set_contract(1, 2, starts_on: tomorrow).status() == 204
+    expect not has_support("ann@acme.com")
+    expect set_contract(add_company("Initech"), 2, starts_on: tomorrow).status() == 204
   })
 }
 

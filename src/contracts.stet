@@ -2,6 +2,7 @@
 // that would leave a company with more contacts than that.
 import error
 import sql
+import time
 import server/db { Page, Tx }
 import server/http
 import server/row
@@ -31,6 +32,16 @@ fn show_contract(user: User, edit tx: Tx, company_id: CompanyId) -> Contract {
 }
 
 fn set_contract(agent: Agent, edit tx: Tx, company_id: CompanyId, contract: Contract) {
+  // Contacts who have support today keep it, unless the new terms have already ended.
+  claim if succeeds {
+    last find(_, _, company_id) returned current
+      and last Clock.now returned now
+      and if support.has_support(true, current, time.date(now)) {
+        support.has_support(true, contract, time.date(now))
+          or (contract.ends_on is some(end) and end < time.date(now))
+      }
+  }
+
   _ = companies.find(agent.user, edit tx, company_id)
   if contract.ends_on is some(last) and last.is_before(contract.starts_on) {
     fail error.with_field(error.bad_request("A contract can't end before it starts."), "ends_on")

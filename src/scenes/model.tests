@@ -206,10 +206,13 @@ fn Model.act(edit self, action: Action) {
     :set_contract(company, places, term) => {
       fits = @taken(company) <= places
       (first, last) = (@today + term.first, @today + term.last)
-      expect_status(
-        set_contract(company, places, ends_on: date_of(last), starts_on: date_of(first)),
-        fits,
-      )
+      reply = set_contract(company, places, ends_on: date_of(last), starts_on: date_of(first))
+      if @is_in_force(company) and first > @today {
+        expect refusal(reply) == "409 contract_in_force"
+        return
+      }
+
+      expect_status(reply, fits)
       if fits {
         @allowances[company] = places
         @terms[company] = (first, last)
@@ -470,6 +473,7 @@ test "it agrees about one deal after another" (deals: Deals) {
 // A short search may not come upon these.
 test "it agrees about a spin-off whose contract starts the next day" {
   play([
+    :set_contract(3, 2, :ended),
     :set_contract(3, 2, :yet_to_start),
     :hand_over(:eu, :spin_off, 3, holds_first_back: false),
     :raise(5),
@@ -477,6 +481,13 @@ test "it agrees about a spin-off whose contract starts the next day" {
     :raise(5),
     :hand_over(:eu, :acquisition, 2, holds_first_back: false),
   ])
+}
+
+test "it agrees about any contract replacing any other, on that day or the next" {
+  var actions: List<Action> = [:set_contract(1, 3, each(Term.all))]
+  if each(false, true) { actions.push(:next_day) }
+  actions.push(:set_contract(1, 3, each(Term.all)))
+  play(actions)
 }
 
 test "it agrees about an administrator who is moved out and back" {

@@ -47,12 +47,24 @@ fn set_contract(agent: Agent, edit tx: Tx, company_id: CompanyId, contract: Cont
     fail error.with_field(error.bad_request("A contract can't end before it starts."), "ends_on")
   }
 
-  tx.execute("""
+  replaced = find(agent.user, edit tx, company_id)
+
+  // This is sent at once, so that terms that the database can't store get their 400 first. The
+  // refusal below rolls it back, and the allowance is only checked at the commit.
+  _ = tx.execute_and_count("""
     insert into {access.contracts(agent)} (company_id, plan, allowance, starts_on, ends_on)
     values ({company_id}, {contract.plan}, {contract.allowance}, {contract.starts_on}, {contract.ends_on})
     on conflict (company_id) do update set plan = excluded.plan, allowance = excluded.allowance,
       starts_on = excluded.starts_on, ends_on = excluded.ends_on
     """)
+
+  today = time.date(Clock.now())
+  if replaced is some(terms) and terms.is_in_force(today) and contract.starts_on.is_after(today) {
+    fail error.conflict(
+      "That would end support today. Extend ends_on, or save the new terms on their first day.",
+      code: "contract_in_force",
+    )
+  }
 }
 
 fn list_contacts(user: User, edit tx: Tx, company_id: CompanyId, paging: Paging) -> Page<Person> {

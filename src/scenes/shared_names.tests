@@ -74,6 +74,9 @@ fn verified(company: Int, name: Str) -> Sql {
     """
 }
 
+// The company has verified `name`, and nobody has an address there.
+fn unused(company: Int, name: Str) -> Sql { "insert into domain values ({name}, {company}, now())" }
+
 // Expects the first claim to be a pending one on `name`.
 fn expect_nobody_gets(name: Str) {
   expect refusal(file_claim(agent(), acme, name)) == "422 public_domain"
@@ -182,6 +185,32 @@ test "a release doesn't pass a public domain to the company that has a name abov
 
     for name in ["com.es", "yahoo.com.es"] { expect carry_out(release(name)).status() == 200 }
     expect company_of(1) is none
+  })
+}
+
+fn expect_release_refused(name: Str) {
+  stored = test_db.read_rows()
+  expect refusal(preview(release(name))) == "422 public_domain"
+  expect refusal(carry_out(release(name))) == "422 public_domain"
+  expect test_db.read_rows() == stored
+}
+
+test "a release doesn't pass a company's own name to another that still has its suffix" {
+  rows = [
+    unused(acme, "com.es"),
+    unused(acme, "own.com.es"),
+    verified(globex, "foo.com.es"),
+    unused(globex, "eu.foo.com.es"),
+    unused(globex, "empty.com.es"),
+  ]
+
+  with_old_database(rows, () => {
+    for name in ["foo.com.es", "empty.com.es"] { expect_release_refused(name) }
+    for name in ["eu.foo.com.es", "own.com.es", "com.es"] {
+      expect carry_out(release(name)).status() == 200 and company_of(1) == globex
+    }
+
+    expect carry_out(release("foo.com.es")).status() == 200 and company_of(1) is none
   })
 }
 

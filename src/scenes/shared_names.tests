@@ -214,6 +214,32 @@ test "a release doesn't pass a company's own name to another that still has its 
   })
 }
 
+test "a release gives another company a name just if anyone could have it, and the one it falls to" {
+  // Of the top name and the two below it, no company can have the first `barred`.
+  (top, barred) = each(("com.es", 1), ("me.uk", 1), ("gmx.fr", 3), ("bk.ru", 3), ("acme.com", 0))
+  names: List<Text> = [top, "foo.{top}", "eu.foo.{top}"]
+  choices: [Int?] = [none, acme, globex]
+  var holders: List<Int?> = [acme, each(choices), each(choices)]
+  order = each([1, 2], [2, 1])
+
+  rows = [0, 1, 2].filter_map(depth => some(unused(try holders[depth], names[depth])))
+  with_old_database(rows, () => {
+    person = add_person("x@{names[2]}")
+    for depth in order {
+      giver = holders[depth] else continue
+      above = if depth == 2 and holders[1] is not none { 1 } else { 0 }
+      if holders[above] != giver and above < barred {
+        expect_release_refused(names[depth])
+      } else {
+        expect carry_out(release(names[depth])).int_at("to_company_id") == holders[above]
+        holders[depth] = none
+      }
+
+      expect company_of(person) == (holders[2] else holders[1] else acme)
+    }
+  })
+}
+
 test "one public domain or suffix stops a whole deal, until it's released" {
   name = each("gmx.fr", "bk.ru", "com.es")
   subject = each(`"from_company_id":1`, "\"domains\":[\"acme.com\",\"{name}\",\"zenith.com\"]")

@@ -19,6 +19,7 @@
 13. A change of address happens all at once or not at all.
 14. Once an agent is removed, no token that they issued works, even one that they asked for as they were being removed. That leaves out tokens from before issuers were recorded.
 15. A query parameter that I send is used or refused, and never ignored, except by the health check.
+16. No release gives a company another's people through a public domain or a registry's suffix.
 
 ## Other rules
 ### Domains
@@ -56,7 +57,7 @@
 - A company that's bought whole gives up all its verified domains and all its people. It keeps its contract, its claims and the tickets that don't follow.
 - Someone placed by hand who moves in a deal is then placed by hand in the new company, and otherwise counts like anyone who moves.
 - A move needs no claim. If the new company has one pending, it becomes verified.
-- A released domain's people fall to a verified domain above it, or to no company. The release of a public domain is refused while that would pass it to another company, so the name above has to be released first.
+- A released domain's people fall to a verified domain above it, or to no company. If that domain is another company's, and either name is one that no company can have, the release is refused, even if nobody has an address there.
 - In an acquisition, all the open tickets that the old company has from the people who move follow them. In a spin-off, only those of people who have support at the new company do. The agent can hold any back.
 - Unless the agent chooses the contacts, a move fills free places once, from everyone who moves, until they run out, even ones that the new company was saving.
 - If the agent chooses, the other places stay free, and one person may gain support while another loses it.

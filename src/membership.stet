@@ -67,7 +67,11 @@ fn with_holder(verified: Verified, domains: [Domain], holder: CompanyId?) -> Ver
 }
 
 // When domains change hands together, all who change company go to the same one.
-pub data Rehoming { destination: CompanyId?, people: List<Person> }
+pub data Rehoming {
+  destination: CompanyId?,
+  falls_to: Text?,  // In a release, the verified domain above that gives the destination.
+  people: List<Person>,
+}
 
 // Returns which of `people` change company if `domains` become `holder`'s, or nobody's. `brought`
 // has those who were placed by hand and go too.
@@ -82,6 +86,14 @@ pub fn rehoming(
   require holder is not none or domains.size == 1
 
   claim if holder is not none { result.destination == holder }
+
+  // A release only gives people to the company that has the nearest verified domain above.
+  claim if holder is none and result.destination is some(company) {
+    result.falls_to == deciding_domain(with_holder(verified, domains, holder), domains[0])
+      and result.falls_to is some(name)
+      and verified.get(name) == company
+  }
+
   claim every person in result.people {
     people.has(person) and person.company_id != result.destination
   }
@@ -141,6 +153,7 @@ pub fn rehoming(
   destination = holder else company_of(after, domains[0])
   Rehoming {
     destination,
+    falls_to: if holder is none { deciding_domain(after, domains[0]) } else { none },
     people: people.filter(person => {
       person.company_id != destination
         and if person.is_placed_by_hand {

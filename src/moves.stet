@@ -149,6 +149,16 @@ fn preview(agent: Agent, edit tx: Tx, request: Request) -> Outcome {
     public_domains.check_claimable(_, result.domains) returned _
   }
 
+  // A release only offers it through a name above that it could claim too.
+  claim if succeeds
+      and request.buyer() is none
+      and result.to_company_id is some(company)
+      and company != result.from_company_id {
+    last people.rehoming returned found
+      and found.falls_to is some(name)
+      and check_name_above(_, name) returned _
+  }
+
   request.check_fields()
   scope = deals.scope_of(agent, edit tx, request)
   rehoming = people.rehoming(agent, edit tx, scope.domains, request.buyer(), scope.brought)
@@ -158,6 +168,7 @@ fn preview(agent: Agent, edit tx: Tx, request: Request) -> Outcome {
   // This covers a release too, which passes the domain to whoever has a name above it.
   if new_company is some(company) and company != old_company {
     public_domains.check_claimable(edit tx, scope.domains)
+    if rehoming.falls_to is some(name) { check_name_above(edit tx, name) }
   }
 
   open_tickets = tickets.open_of(agent, edit tx, rehoming.people.map(person => person.id))
@@ -176,6 +187,22 @@ fn preview(agent: Agent, edit tx: Tx, request: Request) -> Outcome {
   }
 
   outcome_of(request.domain, scope, new_company, move)
+}
+
+// A company may still have a public domain or a suffix from before those were refused.
+fn check_name_above(edit tx: Tx, name: Str) {
+  claim if succeeds {
+    Domain.read(name) is some(above) and public_domains.check_claimable(_, [above]) returned _
+  }
+
+  above = Domain.read(name) else panic("a verified domain is well formed")
+  public_domains.check_claimable(edit tx, [above]) catch error.Error { status: 422, .. } {
+    fail error.new(
+      422,
+      "Another company has a name above it that no company can have. Release that one first.",
+      code: "public_domain",
+    )
+  }
 }
 
 fn outcome_of(domain: Domain?, scope: Scope, new_company: CompanyId?, move: Move) -> Outcome {

@@ -278,5 +278,53 @@ pub Migrations is db.Schema {
         create index account_by_token_issuer on account (token_issued_by)
         """,
     ).block_rollback(),
+    // Read backward, a name is followed at once by those that are below it.
+    db.step(
+      "index_public_domains_backward",
+      """
+        create index concurrently if not exists public_domain_backward
+        on public_domain ((reverse('.' || name) collate "C"))
+        """,
+    ),
+    db.step(
+      "index_domains_backward",
+      """
+        create index concurrently if not exists domain_backward
+        on domain ((reverse('.' || name) collate "C"))
+        """,
+    ),
+    // These say what the two that they replace did, without reading all of the other table. For the
+    // new name and each one above it, they look at the next in the index. That mustn't be the same
+    // name, or one below the new name. Asking in this way keeps Postgres to the index, even with a
+    // plan that it made when the table was small.
+    db_rules.on_insert(
+      "verified_domain_is_not_listed",
+      "domain",
+      """
+        not exists (
+          select 1 from generate_series(1, length(new.name)) walk (i)
+          where substr('.' || new.name, walk.i, 1) = '.' and (
+            select '.' || name from public_domain
+            where reverse('.' || name) collate "C" >= reverse(substr('.' || new.name, walk.i))
+            order by reverse('.' || name) collate "C" limit 1
+          ) like case when walk.i = 1 then '%' else '' end || substr('.' || new.name, walk.i))
+        """,
+    ).ignorable(),
+    db_rules.on_insert(
+      "listed_domain_is_not_verified",
+      "public_domain",
+      """
+        new.is_built_in or not exists (
+          select 1 from generate_series(1, length(new.name)) walk (i)
+          where substr('.' || new.name, walk.i, 1) = '.' and (
+            select '.' || name from domain
+            where reverse('.' || name) collate "C" >= reverse(substr('.' || new.name, walk.i))
+            order by reverse('.' || name) collate "C" limit 1
+          ) like case when walk.i = 1 then '%' else '' end || substr('.' || new.name, walk.i))
+        """,
+      message: "A company has verified that domain, or one above or below it.",
+    ).ignorable(),
+    db_rules.drop("verified_domain_is_not_public").ignorable(),
+    db_rules.drop("added_public_domain_is_not_verified").ignorable(),
   ]
 }

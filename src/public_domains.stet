@@ -18,7 +18,7 @@ pub fn add_routes(edit router: http.Router<Credential>) {
 // ## The rule
 
 pub fn check_claimable(edit tx: Tx, domains: [Domain]) {
-  listed = tx.all<Domain>("select name from {access.public_domains()}")
+  listed = listed_near(edit tx, domains)
   for domain in domains {
     if is_registry(domain.name) or is_within_provider(domain) or is_public(domain, listed) {
       fail error.new(
@@ -28,6 +28,22 @@ pub fn check_claimable(edit tx: Tx, domains: [Domain]) {
       )
     }
   }
+}
+
+// Returns the listed domains at or above any of `domains`, and one that's below each, if it has any.
+// Each is found as the next in an index, so that Postgres never reads the whole list, even with a
+// plan that it made when that was short.
+fn listed_near(edit tx: Tx, domains: [Domain]) -> List<Domain> {
+  above = Set.of(domains.flat_map(domain => domain.enclosing()[1..])).keys()
+  tx.all<Domain>("""
+    select distinct nearest.name
+    from (select '%' as prefix, '.' || unnest({domains}::text[]) as ending
+      union all select '', '.' || unnest({above}::text[])) sought,
+      lateral (select name from {access.public_domains()}
+        where reverse('.' || name) collate "C" >= reverse(sought.ending)
+        order by reverse('.' || name) collate "C" limit 1) nearest
+    where '.' || nearest.name like sought.prefix || sought.ending
+    """)
 }
 
 // Whether a company that had `domain` could get people who have a public address.

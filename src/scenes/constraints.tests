@@ -4,8 +4,8 @@ import server/db
 import server/scenarios
 import server/test_db
 import ./desk {
-  add_contact, add_customer, add_person, appoint, closed_ticket, company_of, open_ticket,
-  with_server, ask_for_token, set_up_small_desk,
+  add_contact, add_customer, add_person, appoint, closed_ticket, add_company, agent, file_claim,
+  give_domain, company_of, open_ticket, with_server, ask_for_token, set_up_small_desk,
 }
 
 with scenarios
@@ -28,9 +28,9 @@ test "the database refuses a write that would break a rule" {
       expect refusal("delete from domain where name = 'acme.com'")
         .contains("most_specific_domain_decides")
       expect refusal("insert into domain values ('gmail.com', 2, now())")
-        .contains("verified_domain_is_not_public")
+        .contains("verified_domain_is_not_listed")
       expect refusal("insert into domain values ('a.gmail.com', 2, now())")
-        .contains("verified_domain_is_not_public")
+        .contains("verified_domain_is_not_listed")
       expect refusal("update domain set name = 'gmail.com' where company_id = 2")
         .contains("domain_keeps_its_name")
       expect refusal("update ticket set company_id = 2 where id = 1")
@@ -123,6 +123,59 @@ test "the database refuses a provider's domain that isn't listed" {
             .contains("verified_domain_is_not_a_provider")
         }
       }
+    }
+  })
+}
+
+// These sort close together, both forward and backward, and some end with others.
+const close_names: Str = """
+  a.com b.com aa.com a-a.com 0a.com a.a.com b.a.com a.aa.com a.a-a.com a.0a.com a.b.a.com a.ab.a.com
+  a.co a.com.com
+  """
+
+type Picks = List<u8> where it.size <= 4
+
+fn close_picks(picks: Picks) -> List<Text> {
+  names = close_names.words().list()
+  picks.map(pick => copy names[Int(pick) % names.size])
+}
+
+fn overlaps(name: Str, others: [Text]) -> Bool {
+  others.any(other => ".{name}".ends_with(".{other}") or ".{other}".ends_with(".{name}"))
+}
+
+test "a name is refused just if it overlaps a listed one, by the database too" (picks: Picks) {
+  with_server(() => {
+    acme = add_company("Acme")
+    listed = close_picks(picks)
+    for name in listed {
+      expect agent().put("/public-domains/{name}", "").status() == 204
+    }
+
+    with db.Pool = db.new_pool(), db.Db = test_db.of_scene() {
+      for name in close_names.words() {
+        (status, outcome) = if overlaps(name, listed) {
+          (422, "verified_domain_is_not_listed")
+        } else {
+          (201, "it was saved")
+        }
+
+        expect file_claim(agent(), acme, name).status() == status
+        expect refusal("insert into domain values ({name}, 1, now())").contains(outcome)
+      }
+    }
+  })
+}
+
+test "a name can be listed just if it overlaps no verified one" (picks: Picks) {
+  with_server(() => {
+    acme = add_company("Acme")
+    verified = Set.of(close_picks(picks)).keys()
+    for name in verified { give_domain(acme, name) }
+
+    for name in close_names.words() {
+      status = if overlaps(name, verified) { 409 } else { 204 }
+      expect agent().put("/public-domains/{name}", "").status() == status
     }
   })
 }

@@ -1,8 +1,5 @@
 # Notes
 
-## Open questions
-- Should a change of address be refused if it takes someone out of their company? The ticket says that Ann shouldn't have to be set up again, but none of its cases changes a company. Rules 1, 4 and 6 outrank it, so the change gets 200, and they stop being the old company's contact and administrator. So a mistyped domain ends both, and correcting it doesn't bring them back.
-
 ## What must always hold
 1. I belong to the company with the most specific verified domain for my address, unless an agent has placed me by hand.
 2. No company can come by a public email domain or a registry's suffix, whether by a claim, a verification or a move. Nor can it get a public domain's users by taking a name above or below it. It can still claim its own name below a suffix, and a name that merely contains a provider's.
@@ -35,7 +32,7 @@
 ### People and accounts
 - An agent can change someone's address. Names and companies can't be edited, people and companies can't be deleted, and two people are never merged.
 - Someone whose address changes keeps their id, name, turn in the order of joining and any placement by hand. If their company stays the same, so do their place as a contact, their account and its token.
-- Unless they were placed by hand, the new address decides their company, which may be another or none.
+- Unless they were placed by hand, the new address decides their company, which may be another or none. That change still gets 200, and they stop being the old company's contact and administrator. Changing it back restores neither.
 - The old address is forgotten at once, and someone else may be given it. A ticket keeps the address that it was raised from, and a request that's repeated under its idempotency key gets its first reply, with the address as it was then.
 - Giving someone the address that they have, however it's spelled, changes nothing. A change with several faults gets the first of 400, 404 and `email_taken`.
 - Someone who changes company stops being a named contact of the old one.

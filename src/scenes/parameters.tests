@@ -84,6 +84,7 @@ fn routes() -> List<(Text, Text)> {
 const unusable: Str = """
   after=! limit=! limit= email=! email= status=! status= person_id=! person_id= company_id=!
   company_id= company_id companyid=2 Company_id=2 company_id[]=2 id=2 fingerprint=wrong other= =2
+  after=!&after= after=&after=! limit=1&limit=2 company_id=1&company_id=2 company_id=2&company_id=
   """
 
 test "no route ignores a parameter" {

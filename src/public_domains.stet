@@ -30,9 +30,9 @@ pub fn check_claimable(edit tx: Tx, domains: [Domain]) {
   }
 }
 
-// Returns the listed domains at or above any of `domains`, and one that's below each, if it has any.
-// Each is found as the next in an index, so that Postgres never reads the whole list, even with a
-// plan that it made when that was short.
+// Returns the listed domains at or above any of `domains`, and one that's below each, if it has
+// any. Each is found as the next in an index, so that Postgres never reads the whole list, even
+// with a plan that it made when that was short.
 fn listed_near(edit tx: Tx, domains: [Domain]) -> List<Domain> {
   above = Set.of(domains.flat_map(domain => domain.enclosing()[1..])).keys()
   tx.all<Domain>("""

@@ -126,8 +126,8 @@ pub fn close(ticket: Int) -> Reply { agent().post("/tickets/{ticket}/close", "")
 
 pub fn closed_ticket(person: Int) -> Int { close(open_ticket(person)).int_at("id") }
 
-// Acme (1) and Globex (2) each have a contact with a ticket. Accounts 2 and 3 are the agents Kim and
-// Lee, who are returned. Accounts 4 and 5 are the contacts Ann and Gus, who have no tokens yet.
+// Acme (1) and Globex (2) each have a contact with a ticket. Accounts 2 and 3 are the agents Kim
+// and Lee, who are returned. Accounts 4 and 5 are the contacts Ann and Gus, who have no tokens yet.
 pub fn set_up_small_desk() -> (TestClient, TestClient) {
   for name in ["Kim", "Lee"] {
     expect agent().post("/agents", json.object().put("name", name).finish()).status() == 201

@@ -82,6 +82,19 @@ test "a token from before issuers were recorded keeps working, and has none" {
   })
 }
 
+test "a repeated request for a token issues another, so one's own can't be retried" {
+  with_server(() => {
+    kim = agent().post("/agents", `{"name":"Kim"}`).int_at("id")
+    keyed = agent().with_header("idempotency-key", "Kim's token")
+    (first, second) = (issue(keyed, kim), issue(keyed, kim))
+    expect statuses([first, second]) == [401, 200]
+
+    own = second.with_header("idempotency-key", "my token")
+    expect ask_for_token(own, kim).status() == 201
+    expect ask_for_token(own, kim).status() == 401
+  })
+}
+
 test "a token that an agent asks for as they're being removed never works" {
   account = each(2, 4)
   with_server(() => {

@@ -107,7 +107,8 @@ fn verify(agent: Agent, edit tx: Tx, id: ClaimId) -> Claim {
     )
   }
 
-  joining = people.rehoming(agent, edit tx, [pending.domain], pending.company_id).people
+  joining =
+    people.rehoming(agent, edit tx, :to_company(pending.company_id, [pending.domain])).people
   domains.assign(agent, edit tx, [pending.domain], pending.company_id)
   people.rehome(agent, edit tx, joining.map(person => person.id), pending.company_id)
   Claim { ..pending, status: :verified }

@@ -47,20 +47,34 @@ pub data Person {
 pub Person is Json { writes_null = true }
 pub Person is Row
 
-// Returns `verified` as it would be if `domains` were `holder`'s, or nobody's.
-fn with_holder(verified: Verified, domains: [Domain], holder: CompanyId?) -> Verified {
-  claim every domain in domains { result.get(domain.name) == holder }
+// Domains that change hands together. A release is of just one, since the people of several could
+// fall to different companies.
+pub type Handover = to_company(CompanyId, List<Domain>) | release(Domain)
+
+pub fn Handover.domains(self) -> List<Domain> {
+  match self {
+    :to_company(_, domains) => domains
+    :release(domain) => [domain]
+  }
+}
+
+// Returns `verified` as it would be after the handover.
+fn Handover.applied_to(self, verified: Verified) -> Verified {
+  claim if self is :to_company(company, domains) {
+    every domain in domains { result.get(domain.name) == company }
+  }
+
+  claim if self is :release(domain) { not result.has(domain.name) }
   claim every other: Text {
-    if every domain in domains { other != domain.name } { result.get(other) == verified.get(other) }
+    if every domain in @domains() { other != domain.name } {
+      result.get(other) == verified.get(other)
+    }
   }
 
   var after = copy verified
-  for domain in domains {
-    if holder is some(company) {
-      after[domain.name] = company
-    } else {
-      _ = after.swap_remove(domain.name)
-    }
+  match self {
+    :to_company(company, domains) => for domain in domains { after[domain.name] = company }
+    :release(domain) => _ = after.swap_remove(domain.name)
   }
 
   after
@@ -68,39 +82,35 @@ fn with_holder(verified: Verified, domains: [Domain], holder: CompanyId?) -> Ver
 
 // When domains change hands together, all who change company go to the same one.
 pub data Rehoming {
-  destination: CompanyId?,
-  falls_to: Text?,  // In a release, the verified domain above that gives the destination.
+  new_company: CompanyId?,
+  falls_to: Text?,  // In a release, the verified domain above that gives the new company.
   people: List<Person>,
 }
 
-// Returns which of `people` change company if `domains` become `holder`'s, or nobody's. `brought`
-// has those who were placed by hand and go too.
+// Returns which of `people` change company in the handover. `brought` has those who were placed by
+// hand and go too.
 pub fn rehoming(
   verified: Verified,
-  domains: [Domain],
-  holder: CompanyId?,
+  handover: Handover,
   people: [Person],
   brought: Set<PersonId> = Set(),
 ) -> Rehoming {
-  // If several were released, their people could fall to different companies.
-  require holder is not none or domains.size == 1
-
-  claim if holder is not none { result.destination == holder }
+  claim if handover is :to_company(company, _) { result.new_company == company }
 
   // A release only gives people to the company that has the nearest verified domain above.
-  claim if holder is none and result.destination is some(company) {
-    result.falls_to == deciding_domain(with_holder(verified, domains, holder), domains[0])
+  claim if handover is :release(domain) and result.new_company is some(company) {
+    result.falls_to == deciding_domain(handover.applied_to(verified), domain)
       and result.falls_to is some(name)
       and verified.get(name) == company
   }
 
   claim every person in result.people {
-    people.has(person) and person.company_id != result.destination
+    people.has(person) and person.company_id != result.new_company
   }
 
   // Someone who was placed by hand elsewhere moves just if they're brought, whatever their address.
   claim every person in people {
-    if person.is_placed_by_hand and person.company_id != result.destination {
+    if person.is_placed_by_hand and person.company_id != result.new_company {
       result.people.has(person) == brought.has(person.id)
     }
   }
@@ -109,8 +119,8 @@ pub fn rehoming(
   claim every person in people {
     if not person.is_placed_by_hand
         and person.company_id == company_of(verified, person.email.domain) {
-      company_of(with_holder(verified, domains, holder), person.email.domain)
-        == if result.people.has(person) { result.destination } else { person.company_id }
+      company_of(handover.applied_to(verified), person.email.domain)
+        == if result.people.has(person) { result.new_company } else { person.company_id }
     }
   }
 
@@ -119,47 +129,51 @@ pub fn rehoming(
   claim every person in result.people {
     if not person.is_placed_by_hand
         and person.company_id == company_of(verified, person.email.domain) {
-      any domain in domains { is_within(person.email.domain.name, domain.name) }
+      any domain in handover.domains() { is_within(person.email.domain.name, domain.name) }
     }
   }
 
   claim every person in result.people {
-    every domain in domains {
-      if company_of(verified, domain) returns giver {
+    every domain in handover.domains() {
+      if company_of(verified, domain) returns old_company {
         if not person.is_placed_by_hand
             and person.company_id == company_of(verified, person.email.domain)
-            and is_nearest(domain, domains, person.email.domain) {
-          person.company_id == giver
+            and is_nearest(domain, handover.domains(), person.email.domain) {
+          person.company_id == old_company
         }
       }
     }
   } by {
-    goes_with_nearest(verified, domains, holder, domain, person.email.domain)
+    goes_with_nearest(verified, handover, domain, person.email.domain)
   }
 
   // A company that gives all its domains to another keeps only people who were placed by hand.
   claim every person in people {
-    if holder is not none
+    if handover is :to_company(new_company, domains)
         and not person.is_placed_by_hand
-        and person.company_id is some(seller)
-        and seller != holder
-        and seller == company_of(verified, person.email.domain)
-        and has_all_of(domains, verified, seller) {
+        and person.company_id is some(old_company)
+        and old_company != new_company
+        and old_company == company_of(verified, person.email.domain)
+        and has_all_of(domains, verified, old_company) {
       result.people.has(person)
     }
   }
 
-  after = with_holder(verified, domains, holder)
-  destination = holder else company_of(after, domains[0])
+  after = handover.applied_to(verified)
+  (new_company, falls_to): (CompanyId?, Text?) = match handover {
+    :to_company(company, _) => (company, none)
+    :release(domain) => (company_of(after, domain), deciding_domain(after, domain))
+  }
+
   Rehoming {
-    destination,
-    falls_to: if holder is none { deciding_domain(after, domains[0]) } else { none },
+    new_company,
+    falls_to,
     people: people.filter(person => {
-      person.company_id != destination
+      person.company_id != new_company
         and if person.is_placed_by_hand {
           brought.has(person.id)
         } else {
-          company_of(after, person.email.domain) == destination
+          company_of(after, person.email.domain) == new_company
         }
     }),
   }
@@ -184,14 +198,12 @@ spec fn is_nearest(domain: Domain, domains: [Domain], address: Domain) -> Bool {
 // both before and after.
 proof fn goes_with_nearest(
   verified: Verified,
-  domains: [Domain],
-  holder: CompanyId?,
+  handover: Handover,
   domain: Domain,
   address: Domain,
 ) {
-  claim if is_nearest(domain, domains, address) {
+  claim if is_nearest(domain, handover.domains(), address) {
     company_of(verified, address) == company_of(verified, domain)
-      or company_of(verified, address)
-        == company_of(with_holder(verified, domains, holder), address)
+      or company_of(verified, address) == company_of(handover.applied_to(verified), address)
   }
 }

@@ -46,6 +46,7 @@ test "domains that change hands together leave a verified one between them alone
 
   var sold = ["acme.com", "eu.acme.com", "eu.labs.acme.com"].map(name => domain(name))
   if each(false, true) { sold.reverse() }
-  expect rehoming(both(), sold, CompanyId(3), people).people.map(person => person.id.value)
+  expect rehoming(both(), :to_company(CompanyId(3), sold), people).people
+      .map(person => person.id.value)
     == [1, 3, 4]
 }

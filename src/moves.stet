@@ -10,18 +10,19 @@ import server/row_ids
 import server/verbs { Verbs }
 import ./access { Agent, CompanyId, Credential, PersonId, TicketId }
 import ./contracts
-import ./deals { Request, Scope }
 import ./domains
 import ./membership { Person }
+import ./move_requests { Request, Terms }
 import ./names { Domain, Email }
 import ./people
 import ./planning { Kind, Move }
 import ./public_domains
+import ./scopes { Scope }
 import ./tickets
 
 pub fn add_routes(edit router: http.Router<Credential>) {
   router.with(people.whole_domain, group => {
-    group.query("POST /moves/preview", preview)
+    group.query("POST /moves/preview", show_preview)
     group.change("POST /moves", carry_out)
   })
 }
@@ -56,7 +57,7 @@ Outcome is row_ids.Searchable {
 fn carry_out(agent: Agent, edit tx: Tx, request: Request) -> Outcome {
   // It replies with a preview from its own transaction, which has the fingerprint that was sent.
   claim if succeeds {
-    (last preview(_, _, request) returned shown and shown == result)
+    (request.terms() returns terms and last preview(_, _, terms) returned shown and shown == result)
       and if request.fingerprint is some(sent) { sent == result.fingerprint }
   }
 
@@ -85,7 +86,7 @@ fn carry_out(agent: Agent, edit tx: Tx, request: Request) -> Outcome {
 
   claim if succeeds {
     people.rehome called
-      and (if request.buyer() is not none { domains.assign called })
+      and (if request.to_company_id is some(some(_)) { domains.assign called })
       and if result.to_company_id is not none {
         contracts.add_contacts called and tickets.hand_over called
       }
@@ -99,15 +100,15 @@ fn carry_out(agent: Agent, edit tx: Tx, request: Request) -> Outcome {
     tickets.hand_over,
   ]
 
-  outcome = preview(agent, edit tx, request)
-  if request.fingerprint is some(some(previewed)) and previewed != outcome.fingerprint {
+  terms = request.terms()
+  outcome = preview(agent, edit tx, terms)
+  if terms.fingerprint is some(previewed) and previewed != outcome.fingerprint {
     fail error.conflict("Something has changed since that preview.", code: "stale_preview")
   }
 
-  if request.buyer() is some(company) {
-    domains.assign(agent, edit tx, outcome.domains, company)
-  } else {
-    domains.release(agent, edit tx, request.domain else panic("a release is of one domain"))
+  match terms.action {
+    :deal(deal) => domains.assign(agent, edit tx, outcome.domains, deal.new_company)
+    :release(domain) => domains.release(agent, edit tx, domain)
   }
 
   people.rehome(agent, edit tx, outcome.rehomed.map(person => person.id), outcome.to_company_id)
@@ -124,19 +125,27 @@ fn carry_out(agent: Agent, edit tx: Tx, request: Request) -> Outcome {
   outcome
 }
 
-fn preview(agent: Agent, edit tx: Tx, request: Request) -> Outcome {
-  // A ticket that the agent holds back never follows.
+fn show_preview(agent: Agent, edit tx: Tx, request: Request) -> Outcome {
   claim if succeeds {
-    every id in request.hold_back { not result.tickets_following.has(id) }
+    request.terms() returns terms and last preview(_, _, terms) returned shown and shown == result
   }
 
-  // Someone who was placed by hand is only brought if the request asks for that.
-  claim before people.rehoming(_, _, _, _, brought) {
-    every id in brought { request.takes_along(id) }
+  preview(agent, edit tx, request.terms())
+}
+
+fn preview(agent: Agent, edit tx: Tx, terms: Terms) -> Outcome {
+  // A ticket that the agent holds back never follows.
+  claim if succeeds {
+    every id in terms.hold_back { not result.tickets_following.has(id) }
+  }
+
+  // Someone who was placed by hand is only brought if the terms ask for that.
+  claim before people.rehoming(_, _, _, brought) {
+    every id in brought { terms.bring.takes_along(id) }
   }
 
   // If the agent chooses the contacts, exactly those people get places.
-  claim if succeeds and request.contacts is some(chosen) {
+  claim if succeeds and terms.contacts is some(chosen) {
     every id: PersonId {
       chosen.has(id) == any contact in result.named_contacts { contact.id == id }
     }
@@ -151,7 +160,7 @@ fn preview(agent: Agent, edit tx: Tx, request: Request) -> Outcome {
 
   // A release only offers it through a name above that it could claim too.
   claim if succeeds
-      and request.buyer() is none
+      and terms.action is :release(_)
       and result.to_company_id is some(company)
       and company != result.from_company_id {
     last people.rehoming returned found
@@ -159,22 +168,21 @@ fn preview(agent: Agent, edit tx: Tx, request: Request) -> Outcome {
       and check_name_above(_, name) returned _
   }
 
-  request.check_fields()
-  scope = deals.scope_of(agent, edit tx, request)
-  rehoming = people.rehoming(agent, edit tx, scope.domains, request.buyer(), scope.brought)
+  scope = scopes.scope_of(agent, edit tx, terms)
+  rehoming = people.rehoming(agent, edit tx, scope.handover, scope.brought)
   old_company = scope.old_company
-  new_company = rehoming.destination
+  new_company = rehoming.new_company
 
   // This covers a release too, which passes the domain to whoever has a name above it.
   if new_company is some(company) and company != old_company {
-    public_domains.check_claimable(edit tx, scope.domains)
+    public_domains.check_claimable(edit tx, scope.handover.domains())
     if rehoming.falls_to is some(name) { check_name_above(edit tx, name) }
   }
 
   open_tickets = tickets.open_of(agent, edit tx, rehoming.people.map(person => person.id))
 
   move = Move {
-    kind: request.kind,
+    kind: terms.action.kind(),
     today: time.date(Clock.now()),
     old_company,
     old_contract: contracts.find(agent.user, edit tx, old_company),
@@ -182,11 +190,11 @@ fn preview(agent: Agent, edit tx: Tx, request: Request) -> Outcome {
     taken_places: contracts.count_contacts(agent.user, edit tx, new_company),
     people: rehoming.people,
     tickets: open_tickets,
-    held_back: Set.of(request.hold_back),
-    chosen: request.contacts.map(ids => Set.of(ids)),
+    held_back: Set.of(terms.hold_back),
+    chosen: terms.contacts.map(ids => Set.of(ids)),
   }
 
-  outcome_of(request.domain, scope, new_company, move)
+  outcome_of(terms.action.single_domain(), scope, new_company, move)
 }
 
 // A company may still have a public domain or a suffix from before those were refused.
@@ -235,7 +243,7 @@ fn outcome_of(domain: Domain?, scope: Scope, new_company: CompanyId?, move: Move
   claim if succeeds {
     planned = planning.plan(move)
     result.to_company_id == new_company
-      and result.domains == scope.domains
+      and result.domains == scope.handover.domains()
       and lists(result.rehomed, move.people)
       and lists(result.placed_staying, scope.placed_staying)
       and lists(result.named_contacts, planned.contacts)
@@ -266,7 +274,7 @@ fn outcome_of(domain: Domain?, scope: Scope, new_company: CompanyId?, move: Move
 
   var outcome = Outcome {
     domain,
-    domains: scope.domains,
+    domains: scope.handover.domains(),
     kind: move.kind,
     from_company_id: move.old_company,
     to_company_id: new_company,

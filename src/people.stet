@@ -11,7 +11,7 @@ import ./companies
 import ./database
 import ./domains
 import ./fields { Name, OfCompany, Paging }
-import ./membership { Person, Rehoming }
+import ./membership { Handover, Person, Rehoming }
 import ./names { Domain, Email }
 
 pub fn add_routes(edit router: http.Router<Credential>) {
@@ -171,15 +171,15 @@ pub fn placed_in(agent: Agent, edit tx: Tx, company_id: CompanyId) -> List<Perso
     """)
 }
 
-// Returns who would change company if `moved` were `holder`'s, or nobody's, and those in `brought`
-// went too. It changes nothing.
+// Returns who would change company in the handover, if those in `brought` went too. It changes
+// nothing.
 pub fn rehoming(
   agent: Agent,
   edit tx: Tx,
-  moved: [Domain],
-  holder: CompanyId?,
+  handover: Handover,
   brought: Set<PersonId> = Set(),
 ) -> Rehoming {
+  moved = handover.domains()
   candidates = tx.all<Person>("""
     select * from {directory(agent.user)} person
     where id in (
@@ -189,7 +189,7 @@ pub fn rehoming(
     """)
   verified =
     domains.verified_over(agent, edit tx, candidates.map(person => person.email.domain) + moved)
-  membership.rehoming(verified, moved, holder, candidates, brought)
+  membership.rehoming(verified, handover, candidates, brought)
 }
 
 // Every change of company comes through here. It ends what the people had at the company they

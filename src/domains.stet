@@ -31,7 +31,7 @@ fn list_domains(
 pub fn verified_over(agent: Agent, edit tx: Tx, domains: [Domain]) -> Verified {
   wanted = Set.of(domains.flat_map(domain => domain.enclosing())).keys()
   found = tx.all<VerifiedDomain>("select * from {access.domains(agent)} where name = any({wanted})")
-  Map.of(found, domain => (copy domain.name.name, domain.company_id))
+  Map.of(found, domain => (copy domain.name, domain.company_id))
 }
 
 // Returns the company that an address at `domain` belongs to.

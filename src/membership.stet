@@ -4,17 +4,19 @@ import sql { Row }
 import ./access { CompanyId, PersonId }
 import ./names { Domain, Email, is_within }
 
-// The company of each verified domain, by the domain's name.
-pub type Verified = Map<Text, CompanyId>
+// The company of each verified domain.
+pub type Verified = Map<Domain, CompanyId>
 
-// Returns the name of the most specific verified domain that covers `domain`.
-pub fn deciding_domain(verified: Verified, domain: Domain) -> Text? {
-  claim if result is some(name) { verified.has(name) and is_within(domain.name, name) }
+// Returns the most specific verified domain that covers `domain`.
+pub fn deciding_domain(verified: Verified, domain: Domain) -> Domain? {
+  claim if result is some(found) { verified.has(found) and is_within(domain.name, found.name) }
   claim every other, _ in verified {
-    if is_within(domain.name, other) { result is some(name) and name.size >= other.size }
+    if is_within(domain.name, other.name) {
+      result is some(found) and found.name.size >= other.name.size
+    }
   }
 
-  domain.enclosing().filter(name => verified.has(name)).max_by(name => name.size)
+  domain.nearest_in(verified)
 }
 
 // Returns the company of someone whose address is at `domain`. `placement` is where an agent has
@@ -23,12 +25,12 @@ pub fn company_of(verified: Verified, domain: Domain, placement: CompanyId? = no
   claim if placement is not none { result == placement }
   claim if placement is none {
     result
-      == if deciding_domain(verified, domain) is some(name) { verified.get(name) } else { none }
+      == if deciding_domain(verified, domain) is some(found) { verified.get(found) } else { none }
   }
 
   // No company gets a stranger: it has verified a domain that their address is really within.
   claim if placement is none and result is some(company) {
-    any name, holder in verified { holder == company and is_within(domain.name, name) }
+    any held, holder in verified { holder == company and is_within(domain.name, held.name) }
   }
 
   placement else verified.get(try deciding_domain(verified, domain))
@@ -61,31 +63,49 @@ pub fn Handover.domains(self) -> List<Domain> {
 // Returns `verified` as it would be after the handover.
 fn Handover.applied_to(self, verified: Verified) -> Verified {
   claim if self is :to_company(company, domains) {
-    every domain in domains { result.get(domain.name) == company }
+    every domain in domains { result.get(domain) == company }
   }
 
-  claim if self is :release(domain) { not result.has(domain.name) }
-  claim every other: Text {
-    if every domain in @domains() { other != domain.name } {
-      result.get(other) == verified.get(other)
-    }
+  claim if self is :release(domain) { not result.has(domain) }
+  claim every other: Domain {
+    if not @domains().has(other) { result.get(other) == verified.get(other) }
   }
 
   var after = copy verified
   match self {
-    :to_company(company, domains) => for domain in domains { after[domain.name] = company }
-    :release(domain) => _ = after.swap_remove(domain.name)
+    :to_company(company, domains) => for domain in domains { after[domain] = company }
+    :release(domain) => _ = after.swap_remove(domain)
   }
 
   after
 }
 
-// When domains change hands together, all who change company go to the same one.
-pub data Rehoming {
-  new_company: CompanyId?,
-  falls_to: Text?,  // In a release, the verified domain above that gives the new company.
-  people: List<Person>,
+// When domains change hands together, all who change company go to the same place. In a release
+// they fall to the nearest verified domain above, if there is one.
+pub type Destination = company(CompanyId) | falls_to(Domain, CompanyId) | nowhere
+
+pub fn Destination.new_company(self) -> CompanyId? {
+  match self {
+    :company(company) | :falls_to(_, company) => company
+    :nowhere => none
+  }
 }
+
+// `after` has the verified domains as they are after the handover.
+fn Handover.destination(self, after: Verified) -> Destination {
+  match self {
+    :to_company(company, _) => :company(company)
+    :release(domain) => {
+      if deciding_domain(after, domain) is some(above) and after.get(above) is some(company) {
+        :falls_to(above, company)
+      } else {
+        :nowhere
+      }
+    }
+  }
+}
+
+pub data Rehoming { destination: Destination, people: List<Person> }
 
 // Returns which of `people` change company in the handover. `brought` has those who were placed by
 // hand and go too.
@@ -95,22 +115,22 @@ pub fn rehoming(
   people: [Person],
   brought: Set<PersonId> = Set(),
 ) -> Rehoming {
-  claim if handover is :to_company(company, _) { result.new_company == company }
+  claim if handover is :to_company(company, _) { result.destination == :company(company) }
 
   // A release only gives people to the company that has the nearest verified domain above.
-  claim if handover is :release(domain) and result.new_company is some(company) {
-    result.falls_to == deciding_domain(handover.applied_to(verified), domain)
-      and result.falls_to is some(name)
-      and verified.get(name) == company
+  claim if handover is :release(domain) and result.destination is not :nowhere {
+    result.destination is :falls_to(above, company)
+      and above == deciding_domain(handover.applied_to(verified), domain)
+      and verified.get(above) == company
   }
 
   claim every person in result.people {
-    people.has(person) and person.company_id != result.new_company
+    people.has(person) and person.company_id != result.destination.new_company()
   }
 
   // Someone who was placed by hand elsewhere moves just if they're brought, whatever their address.
   claim every person in people {
-    if person.is_placed_by_hand and person.company_id != result.new_company {
+    if person.is_placed_by_hand and person.company_id != result.destination.new_company() {
       result.people.has(person) == brought.has(person.id)
     }
   }
@@ -120,7 +140,11 @@ pub fn rehoming(
     if not person.is_placed_by_hand
         and person.company_id == company_of(verified, person.email.domain) {
       company_of(handover.applied_to(verified), person.email.domain)
-        == if result.people.has(person) { result.new_company } else { person.company_id }
+        == if result.people.has(person) {
+          result.destination.new_company()
+        } else {
+          person.company_id
+        }
     }
   }
 
@@ -160,14 +184,10 @@ pub fn rehoming(
   }
 
   after = handover.applied_to(verified)
-  (new_company, falls_to): (CompanyId?, Text?) = match handover {
-    :to_company(company, _) => (company, none)
-    :release(domain) => (company_of(after, domain), deciding_domain(after, domain))
-  }
-
+  destination = handover.destination(after)
+  new_company = destination.new_company()
   Rehoming {
-    new_company,
-    falls_to,
+    destination,
     people: people.filter(person => {
       person.company_id != new_company
         and if person.is_placed_by_hand {
@@ -180,10 +200,8 @@ pub fn rehoming(
 }
 
 spec fn has_all_of(domains: [Domain], verified: Verified, company: CompanyId) -> Bool {
-  every name, holder in verified {
-    if holder == company {
-      any domain in domains { domain.name == name }
-    }
+  every held, holder in verified {
+    if holder == company { domains.has(held) }
   }
 }
 

@@ -5,7 +5,7 @@ const labs = CompanyId(2)
 
 // The order in which domains were verified mustn't matter, so each test runs with both.
 fn both() -> Verified {
-  pairs: List<(Text, CompanyId)> = [("acme.com", acme), ("labs.acme.com", labs)]
+  pairs: List<(Domain, CompanyId)> = [(domain("acme.com"), acme), (domain("labs.acme.com"), labs)]
   Map.of_pairs(if each(false, true) { pairs.reversed() } else { pairs })
 }
 

@@ -50,8 +50,7 @@ pub fn Action.single_domain(self) -> Domain? {
 // ## The request
 
 type DomainList = List<Domain>
-  where 1 <= it.size <= 100 and Set.of(it.map(domain => domain.text())).size == it.size,
-    "must have 1 to 100 different names"
+  where 1 <= it.size <= 100 and Set.of(it).size == it.size, "must have 1 to 100 different names"
 
 type PersonList = List<PersonId> where Set.of(it).size == it.size, "can't list anyone twice"
 

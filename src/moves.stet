@@ -134,6 +134,9 @@ fn show_preview(agent: Agent, edit tx: Tx, request: Request) -> Outcome {
 }
 
 fn preview(agent: Agent, edit tx: Tx, terms: Terms) -> Outcome {
+  // A deal is with the company that the agent named.
+  claim if succeeds and terms.action is :deal(deal) { result.to_company_id == deal.new_company }
+
   // A ticket that the agent holds back never follows.
   claim if succeeds {
     every id in terms.hold_back { not result.tickets_following.has(id) }
@@ -164,20 +167,20 @@ fn preview(agent: Agent, edit tx: Tx, terms: Terms) -> Outcome {
       and result.to_company_id is some(company)
       and company != result.from_company_id {
     last people.rehoming returned found
-      and found.falls_to is some(name)
-      and check_name_above(_, name) returned _
+      and found.destination is :falls_to(above, _)
+      and public_domains.has_barred(_, [above]) returned false
   }
 
   scope = scopes.scope_of(agent, edit tx, terms)
   rehoming = people.rehoming(agent, edit tx, scope.handover, scope.brought)
   old_company = scope.old_company
-  new_company = rehoming.new_company
-
-  // This covers a release too, which passes the domain to whoever has a name above it.
-  if new_company is some(company) and company != old_company {
-    public_domains.check_claimable(edit tx, scope.handover.domains())
-    if rehoming.falls_to is some(name) { check_name_above(edit tx, name) }
-  }
+  new_company = rehoming.destination.new_company()
+  public_domains.check_handover(
+    edit tx,
+    old_company,
+    scope.handover.domains(),
+    rehoming.destination,
+  )
 
   open_tickets = tickets.open_of(agent, edit tx, rehoming.people.map(person => person.id))
 
@@ -195,22 +198,6 @@ fn preview(agent: Agent, edit tx: Tx, terms: Terms) -> Outcome {
   }
 
   outcome_of(terms.action.single_domain(), scope, new_company, move)
-}
-
-// A company may still have a public domain or a suffix from before those were refused.
-fn check_name_above(edit tx: Tx, name: Str) {
-  claim if succeeds {
-    Domain.read(name) is some(above) and public_domains.check_claimable(_, [above]) returned _
-  }
-
-  above = Domain.read(name) else panic("a verified domain is well formed")
-  public_domains.check_claimable(edit tx, [above]) catch error.Error { status: 422, .. } {
-    fail error.new(
-      422,
-      "Another company has a name above it that no company can have. Release that one first.",
-      code: "public_domain",
-    )
-  }
 }
 
 fn outcome_of(domain: Domain?, scope: Scope, new_company: CompanyId?, move: Move) -> Outcome {

@@ -57,6 +57,22 @@ pub fn Domain.enclosing(self) -> List<Text> {
   names
 }
 
+// Returns the most specific of the map's domains that this one is within.
+pub fn Domain.nearest_in<V>(self, known: Map<Domain, V>) -> Domain? {
+  if known.has(self) { return self }
+  for at, byte in @name.bytes {
+    invariant every other, _ in known {
+      if is_within(@name, other.name) { other.name.size < @name.size - at }
+    }
+
+    if byte != '.' { continue }
+    outer = Domain { name: @name[at + 1..] }
+    if known.has(outer) { return outer }
+  }
+
+  none
+}
+
 pub fn Domain.covers(self, other: Domain) -> Bool {
   claim result == is_within(other.name, @name)
 

@@ -179,6 +179,13 @@ pub fn rehoming(
   handover: Handover,
   brought: Set<PersonId> = Set(),
 ) -> Rehoming {
+  claim if succeeds {
+    match handover {
+      :to_company(company, _) => result.destination == :company(company)
+      :release(_) => result.destination is :falls_to(_, _) | :nowhere
+    }
+  }
+
   moved = handover.domains()
   candidates = tx.all<Person>("""
     select * from {directory(agent.user)} person

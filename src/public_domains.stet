@@ -5,8 +5,9 @@ import sql { Row }
 import server/db { Page, Tx }
 import server/http
 import server/verbs { Verbs }
-import ./access { Agent, Credential }
+import ./access { Agent, CompanyId, Credential }
 import ./fields { Paging }
+import ./membership { Destination }
 import ./names { Domain, is_within }
 
 pub fn add_routes(edit router: http.Router<Credential>) {
@@ -18,16 +19,43 @@ pub fn add_routes(edit router: http.Router<Credential>) {
 // ## The rule
 
 pub fn check_claimable(edit tx: Tx, domains: [Domain]) {
-  listed = listed_near(edit tx, domains)
-  for domain in domains {
-    if is_registry(domain.name) or is_within_provider(domain) or is_public(domain, listed) {
-      fail error.new(
-        422,
-        "The public has addresses at that domain, so no company can have it.",
-        code: "public_domain",
-      )
-    }
+  claim if succeeds { has_barred(_, domains) returned false }
+
+  if has_barred(edit tx, domains) {
+    fail refusal("The public has addresses at that domain, so no company can have it.")
   }
+}
+
+// Refuses to pass `domains` to another company unless it could claim them. A release passes them
+// through a name above, so it has to be able to claim that too. A company may still have a public
+// domain or a suffix from before those were refused.
+pub fn check_handover(
+  edit tx: Tx,
+  old_company: CompanyId,
+  domains: [Domain],
+  destination: Destination,
+) {
+  new_company = destination.new_company() else return
+  if new_company == old_company { return }
+
+  check_claimable(edit tx, domains)
+  if destination is :falls_to(above, _) and has_barred(edit tx, [above]) {
+    fail refusal(
+      "Another company has a name above it that no company can have. Release that one first."
+    )
+  }
+}
+
+fn refusal(message: error.Sentence) -> error.Error {
+  error.new(422, message, code: "public_domain")
+}
+
+// Whether any of `domains` is one that no company can have.
+fn has_barred(edit tx: Tx, domains: [Domain]) -> Bool {
+  listed = listed_near(edit tx, domains)
+  domains.any(domain => {
+    is_registry(domain.name) or is_within_provider(domain) or is_public(domain, listed)
+  })
 }
 
 // Returns the listed domains at or above any of `domains`, and one that's below each, if it has

@@ -19,10 +19,16 @@ pub data Scope {
 
 // Finds what the terms cover, or refuses them if they aren't a move.
 pub fn scope_of(agent: Agent, edit tx: Tx, terms: Terms) -> Scope {
+  claim if succeeds and terms.action is :deal(deal) {
+    result.handover is :to_company(company, _) and company == deal.new_company
+  }
+
+  claim if succeeds and terms.action is :release(domain) { result.handover == :release(domain) }
+
   (old_company, handover) = match terms.action {
     :release(domain) => {
       verified = domains.verified_over(agent, edit tx, [domain])
-      (verified.get(domain.name) else fail not_verified(), Handover.release(domain))
+      (verified.get(domain) else fail not_verified(), Handover.release(domain))
     }
     :deal(deal) => {
       (company, moved) = company_and_domains(agent, edit tx, deal)

@@ -1,23 +1,24 @@
-// Acquisitions, spin-offs and releases, in which a company gives up a domain or part of one.
-import codec
+// The routes that preview a move and carry it out. A move is a deal (an acquisition or a spin-off)
+// or a release, and goes through these modules in turn:
+// - move_requests.stet reads what the agent asks for.
+// - scopes.stet finds the old company, and the domains that change hands.
+// - membership.stet says who changes company, and public_domains.stet whether they may.
+// - planning.stet fills the places and picks the tickets, and choices.stet checks the agent's part.
+// - outcomes.stet makes the reply, which is then saved here.
 import error
-import json { Json }
-import sha256
 import time
 import server/db { Db, Tx }
 import server/http
-import server/row_ids
 import server/verbs { Verbs }
-import ./access { Agent, CompanyId, Credential, PersonId, TicketId }
+import ./access { Agent, Credential, PersonId }
 import ./contracts
 import ./domains
-import ./membership { Person }
 import ./move_requests { Request, Terms }
-import ./names { Domain, Email }
+import ./outcomes { Outcome }
 import ./people
-import ./planning { Kind, Move }
+import ./planning { Move }
 import ./public_domains
-import ./scopes { Scope }
+import ./scopes
 import ./tickets
 
 pub fn add_routes(edit router: http.Router<Credential>) {
@@ -25,33 +26,6 @@ pub fn add_routes(edit router: http.Router<Credential>) {
     group.query("POST /moves/preview", show_preview)
     group.change("POST /moves", carry_out)
   })
-}
-
-data Named is Json { id: PersonId, email: Email }
-
-data Outcome {
-  domain: Domain?,  // The request's, if it had one.
-  domains: List<Domain>,
-  kind: Kind,
-  from_company_id: CompanyId,
-  to_company_id: CompanyId?,
-  rehomed: List<Named>,
-  placed_staying: List<Named>,
-  named_contacts: List<Named>,
-  gain_support: List<Named>,
-  lose_support: List<Named>,
-  lose_administration: List<Named>,
-  tickets_following: List<TicketId>,
-  tickets_staying: List<TicketId>,
-  fingerprint: Text = "",  // A hash of the fields above.
-}
-
-Outcome is Json { writes_null = true }
-
-Outcome is row_ids.Searchable {
-  skip domain
-  skip domains
-  skip fingerprint
 }
 
 fn carry_out(agent: Agent, edit tx: Tx, request: Request) -> Outcome {
@@ -197,122 +171,5 @@ fn preview(agent: Agent, edit tx: Tx, terms: Terms) -> Outcome {
     chosen: terms.contacts.map(ids => Set.of(ids)),
   }
 
-  outcome_of(terms.action.single_domain(), scope, new_company, move)
-}
-
-fn outcome_of(domain: Domain?, scope: Scope, new_company: CompanyId?, move: Move) -> Outcome {
-  require move.kind != :release or move.chosen is none
-
-  // It's refused just when `hold_back` has something other than one of the old company's open
-  // tickets, or `contacts` has someone who doesn't move or more people than there are free places.
-  claim succeeds == (holds_back_its_own(move) and chooses_what_fits(move))
-
-  // The new company stays within its allowance, whoever picks its contacts.
-  claim if succeeds {
-    move.taken_places + result.named_contacts.size <= (move.new_contract?.allowance else 0)
-  }
-
-  // Everyone who was chosen gets a place.
-  claim if succeeds and move.chosen is some(chosen) {
-    every id in chosen {
-      any contact in result.named_contacts { contact.id == id }
-    }
-  }
-
-  // Each ticket that's held back stays.
-  claim if succeeds {
-    every id in move.held_back {
-      result.tickets_staying.has(id) and not result.tickets_following.has(id)
-    }
-  }
-
-  // Each list in the reply is the one that its name says.
-  claim if succeeds {
-    planned = planning.plan(move)
-    result.to_company_id == new_company
-      and result.domains == scope.handover.domains()
-      and lists(result.rehomed, move.people)
-      and lists(result.placed_staying, scope.placed_staying)
-      and lists(result.named_contacts, planned.contacts)
-      and lists(result.gain_support, planned.gaining)
-      and lists(result.lose_support, planned.losing)
-      and lists(result.lose_administration, move.people.filter(person => person.is_administrator))
-      and result.tickets_following == planned.following.map(ticket => ticket.id)
-      and result.tickets_staying == planned.staying.map(ticket => ticket.id)
-  }
-
-  // The fingerprint covers every other field, including any that's added later.
-  claim if succeeds {
-    result.fingerprint
-      == codec.hex(sha256.sha256(json.encode(Outcome { ..result, fingerprint: "" })))
-  }
-
-  plan = planning.plan(move)
-  if move.chosen is some(chosen) { check_choice(chosen, plan.contacts, move.free_places()) }
-  tickets_staying = plan.staying.map(ticket => ticket.id)
-
-  // A mistyped number would otherwise let the ticket that was meant follow.
-  if not Set.of(tickets_staying).has_all(move.held_back) {
-    fail error.conflict(
-      "A ticket in hold_back isn't an open one that this move affects.",
-      code: "unaffected_ticket",
-    )
-  }
-
-  var outcome = Outcome {
-    domain,
-    domains: scope.handover.domains(),
-    kind: move.kind,
-    from_company_id: move.old_company,
-    to_company_id: new_company,
-    rehomed: named(move.people),
-    placed_staying: named(scope.placed_staying),
-    named_contacts: named(plan.contacts),
-    gain_support: named(plan.gaining),
-    lose_support: named(plan.losing),
-    lose_administration: named(move.people.filter(person => person.is_administrator)),
-    tickets_following: plan.following.map(ticket => ticket.id),
-    tickets_staying,
-  }
-
-  outcome.fingerprint = codec.hex(sha256.sha256(json.encode(outcome)))
-  outcome
-}
-
-// `contacts` has those of the chosen people who move.
-fn check_choice(chosen: Set<PersonId>, contacts: [Person], free_places: Int) {
-  if not Set.of(contacts.map(person => person.id)).has_all(chosen) {
-    fail error.conflict("Someone in contacts doesn't move.", code: "unaffected_person")
-  }
-
-  if contacts.size > free_places {
-    fail error.conflict("The new company has too few free places.", code: "not_enough_places")
-  }
-}
-
-spec fn holds_back_its_own(move: Move) -> Bool {
-  every id in move.held_back {
-    any ticket in move.tickets {
-      ticket.id == id and ticket.status == :open and ticket.company_id == move.old_company
-    }
-  }
-}
-
-spec fn chooses_what_fits(move: Move) -> Bool {
-  chosen = move.chosen else return true
-  (every id in chosen {
-    any person in move.people { person.id == id }
-  })
-    and move.taken_places + move.people.count(person => chosen.has(person.id))
-      <= (move.new_contract?.allowance else 0)
-}
-
-spec fn lists(shown: [Named], persons: [Person]) -> Bool {
-  shown.size == persons.size and every at in 0..shown.size {
-    shown[at].id == persons[at].id and shown[at].email == persons[at].email
-  }
-}
-
-fn named(persons: [Person]) -> List<Named> {
-  persons.map(person => Named { id: person.id, email: person.email })
+  outcomes.outcome_of(terms.action.single_domain(), scope, new_company, move)
 }

@@ -3,9 +3,9 @@ import server/access_test { Customer }
 import server/request_search
 import server/scenarios
 import ./desk {
-  Deal, release, add_administrator, add_company, add_contact, add_person, agent, appoint, carry_out,
-  change_address, close, file_claim, log_in, name_contact, place, preview, raise, set_contract,
-  spin_off, verify, with_server,
+  Move, add_administrator, add_company, add_contact, add_person, agent, appoint, carry_out,
+  change_address, close, file_claim, log_in, name_contact, place, preview, previewed, purchase,
+  raise, release, set_contract, spin_off, verify, with_server,
 }
 
 with scenarios
@@ -70,12 +70,11 @@ fn set_up_company(name: Str) -> Customer {
 fn spin_off_lab(name: Str, company: Int) {
   person = add_contact("{name}@lab.{name}.example", company)
   hold_back = List.filled_by(2, _ => raise(person, "{name}'s secret").int_at("id"))
-  deal = Deal { ..spin_off("lab.{name}.example", add_company("{name}'s lab")), hold_back }
+  deal = Move { ..spin_off("lab.{name}.example", add_company("{name}'s lab")), hold_back }
   _ = (preview(deal), carry_out(deal))
 
   // It's given back, so that the search can make the move again.
-  back = release("lab.{name}.example")
-  _ = carry_out(Deal { ..copy back, fingerprint: preview(back).text_at("fingerprint") })
+  _ = carry_out(previewed(release("lab.{name}.example")))
 }
 
 // Between them, these two deals have each field that `spin_off_lab` leaves out.
@@ -86,13 +85,8 @@ fn sell_branches(name: Str, company: Int) {
   for person in consultants { _ = place(person, company) }
 
   for deal in [
-    Deal { domains, kind: "spin_off", to_company_id: buyer, bring: consultants, contacts: [] },
-    Deal {
-      from_company_id: buyer,
-      kind: "acquisition",
-      to_company_id: company,
-      contacts: consultants,
-    },
+    Move { domains, kind: "spin_off", to_company_id: buyer, bring: consultants, contacts: [] },
+    Move { ..purchase(buyer, company), contacts: consultants },
   ] {
     _ = (preview(deal), carry_out(deal))
   }

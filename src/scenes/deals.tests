@@ -1,12 +1,13 @@
 // What a deal covers, and who gets its places. Each scene starts from the same desk.
-import json
 import keys { KeyChecks }
 import tasks
 import server/scenarios { Reply, TestClient }
 import server/test_db
 import ./desk {
-  add_company, add_person, agent, appoint, close, company_of, contacts, file_claim, give_domain,
-  ids, log_in, name_contact, open_ticket, place, refusal, set_contract, ticket_ids, with_server,
+  Move, acquisition, acquisition_of_all, add_company, add_person, agent, appoint, carry_out, close,
+  company_of, contacts, expect_stale, file_claim, give_domain, ids, log_in, name_contact,
+  open_ticket, place, preview, previewed, purchase, refusal, refused, release, saving_nothing,
+  set_contract, ticket_ids, with_server,
 }
 
 with scenarios
@@ -51,45 +52,15 @@ fn with_desk(scene: fn(TestClient)) {
   })
 }
 
-const both: Str = `"domains": ["ACME.DE.", "acme.com"]`
-
-fn body(fields: Str, kind: Str = "acquisition") -> Text {
-  buyer = if kind == "release" { "" } else { ", \"to_company_id\": {globex}" }
-  "\{{fields}, \"kind\": \"{kind}\"{buyer}}"
-}
-
-fn preview(fields: Str) -> Reply { agent().post("/moves/preview", body(fields)) }
+const both = acquisition_of_all(["ACME.DE.", "acme.com"], globex)
+const german = acquisition("acme.de", globex)
+const unverified = acquisition("nobody.org", globex)
 
 // Expects the preview to change nothing, and the move to give the same reply.
-fn move(fields: Str, kind: Str = "acquisition") -> Reply {
-  stored = test_db.read_rows()
-  shown = agent().post("/moves/preview", body(fields, kind))
-  expect shown.status() == 200 and test_db.read_rows() == stored
-  expect agent().post("/moves", body(fields, kind)).body == shown.body
+fn preview_and_move(move: Move) -> Reply {
+  shown = saving_nothing(() => preview(move))
+  expect shown.status() == 200 and carry_out(move).body == shown.body
   shown
-}
-
-// Expects both routes to refuse it alike and change nothing. Returns the status and the code, or
-// for a 400, the field.
-fn refused(fields: Str, kind: Str = "acquisition") -> Text {
-  stored = test_db.read_rows()
-  answers = ["/moves/preview", "/moves"].map(route => {
-    reply = agent().post(route, body(fields, kind))
-    match reply.status() {
-      400 => "400 {reply.text_at("field")}"
-      404 => "404"
-      else => refusal(reply)
-    }
-  })
-
-  expect answers[0] == answers[1] and test_db.read_rows() == stored
-  answers[0]
-}
-
-fn expect_stale(fields: Str, shown: Reply) {
-  stored = test_db.read_rows()
-  reply = agent().post("/moves", body(fields + `, "fingerprint": ` + shown.json_at("fingerprint")))
-  expect refusal(reply) == "409 stale_preview" and test_db.read_rows() == stored
 }
 
 fn people_of(company: Int) -> List<Int> { ids(agent().get("/people?company_id={company}")) }
@@ -104,16 +75,14 @@ fn is_placed(person: Int) -> Bool {
   agent().get("/people/{person}").json_at("is_placed_by_hand") == "true"
 }
 
-fn sites(count: Int) -> Text {
-  `"domains": ` + json.encode(List.filled_by(count, n => "site{n}.acme.com"))
-}
+fn sites(count: Int) -> List<Text> { List.filled_by(count, n => "site{n}.acme.com") }
 
 // ## Several domains
 
 test "places are filled once, from the people at all the domains" {
   with_desk(_ => {
-    other_way = preview(`"domains": ["acme.com", "ACME.DE."]`)
-    done = move(both)
+    other_way = preview(acquisition_of_all(["acme.com", "ACME.DE."], globex))
+    done = preview_and_move(both)
     expect done.body == other_way.body
     expect done.json_at("domain") == "null" and done.json_at("domains") == `["acme.com","acme.de"]`
     expect ids(done, "rehomed") == [sam, tom, ann, uwe, eva]
@@ -135,7 +104,8 @@ test "one name may be below another, verified or not, and the buyer's claims are
     }
 
     unsold = file_claim(agent(), globex, "acme.de").int_at("id")
-    done = move(`"domains": ["lab.acme.com", "eu.acme.com", "eu-west.acme.com", "acme.com"]`)
+    sold: List<Text> = ["lab.acme.com", "eu.acme.com", "eu-west.acme.com", "acme.com"]
+    done = preview_and_move(acquisition_of_all(sold, globex))
     expect done.json_at("domains") == `["acme.com","eu-west.acme.com","eu.acme.com","lab.acme.com"]`
     expect ids(done, "rehomed") == [sam, tom, ann, lee] and domains_of(globex).size == 4
     expect ids(agent().get("/claims?status=pending")) == [unsold]
@@ -153,35 +123,37 @@ test "one company has to hold all the domains" {
     ] {
       names.push(name)
       for order in [copy names, names.reversed()] {
-        expect refused(`"domains": ` + json.encode(order)) == "409 {code}"
+        expect refused(acquisition_of_all(order, globex)) == "409 {code}"
       }
     }
 
-    expect refused(`"domains": ["acme.de", "ops.acme.com", "nobody.org"]`) == "409 not_verified"
-    expect refused(`"domains": ["acme.com", "eu.ops.acme.com"]`) == "409 mixed_companies"
-    expect refused(`"domains": ["acme.com", "gmail.com"]`) == "409 not_verified"
+    expect refused(acquisition_of_all(["acme.de", "ops.acme.com", "nobody.org"], globex))
+      == "409 not_verified"
+    expect refused(acquisition_of_all(["acme.com", "eu.ops.acme.com"], globex))
+      == "409 mixed_companies"
+    expect refused(acquisition_of_all(["acme.com", "gmail.com"], globex)) == "409 not_verified"
   })
 }
 
 test "a deal names 1 to 100 different domains, in one field" {
   with_desk(_ => {
-    expect refused(`"hold_back": []`) == "400 domain"
-    expect refused(`"domain": null, ` + both) == "400 domain"
-    expect refused(`"domain": "nobody.org", ` + both) == "400 domains"
-    expect refused(`"domain": "acme.de", "domains": null`) == "400 domains"
-    expect refused(`"domains": []`) == "400 domains"
-    expect refused(`"domains": ["acme.de", "ACME.DE."]`) == "400 domains"
-    expect refused(`"domains": ["acme.de", null]`) == "400 domains[1]"
-    expect refused(both, "release") == "400 domains"
-    expect refused(sites(101)) == "400 domains"
-    expect move(sites(100)).int_at("domains.size") == 100
+    expect refused(Move { ..both, domains: none, hold_back: [] }) == "400 domain"
+    expect refused(both.with_raw("domain", "null")) == "400 domain"
+    expect refused(Move { ..both, domain: "nobody.org" }) == "400 domains"
+    expect refused(german.with_raw("domains", "null")) == "400 domains"
+    expect refused(acquisition_of_all([], globex)) == "400 domains"
+    expect refused(acquisition_of_all(["acme.de", "ACME.DE."], globex)) == "400 domains"
+    expect refused(both.with_raw("domains", `["acme.de", null]`)) == "400 domains[1]"
+    expect refused(both.with_kind("release")) == "400 domains"
+    expect refused(acquisition_of_all(sites(101), globex)) == "400 domains"
+    expect preview_and_move(acquisition_of_all(sites(100), globex)).int_at("domains.size") == 100
   })
 }
 
 test "a move of one domain lists it in both fields" {
   kind = each("acquisition", "spin_off", "release")
   with_desk(_ => {
-    done = move(`"domain": "ACME.DE"`, kind)
+    done = preview_and_move(acquisition("ACME.DE", globex).with_kind(kind))
     expect done.text_at("domain") == "acme.de" and done.json_at("domains") == `["acme.de"]`
   })
 }
@@ -190,7 +162,7 @@ test "a move of one domain lists it in both fields" {
 
 test "someone who is brought counts like anyone who moves, and is still placed by hand" {
   with_desk(administrator => {
-    done = move(both + `, "bring": [6]`)
+    done = preview_and_move(Move { ..both, bring: [con] })
     expect ids(done, "rehomed") == [sam, tom, ann, uwe, eva, con]
     expect ids(done, "named_contacts") == [uwe, eva, con, ann]
     expect ids(done, "gain_support").is_empty() and ids(done, "lose_support").is_empty()
@@ -209,7 +181,7 @@ test "someone placed by hand at a domain that moves goes once if brought, and ot
   kind = each("acquisition", "spin_off")
   with_desk(_ => {
     for person in [eva, uwe, sam] { expect place(person, acme).status() == 200 }
-    done = move(`"domain": "acme.de", "bring": [5, 1]`, kind)
+    done = preview_and_move(Move { ..german, kind, bring: [eva, sam] })
     expect ids(done, "rehomed") == [sam, eva] and ids(done, "placed_staying") == [uwe, con]
     expect people_of(globex) == [sam, eva] and is_placed(sam) and is_placed(eva)
   })
@@ -217,7 +189,7 @@ test "someone placed by hand at a domain that moves goes once if brought, and ot
 
 test "a release lists those who stay too" {
   with_desk(_ => {
-    expect ids(move(`"domain": "acme.de"`, "release"), "placed_staying") == [con]
+    expect ids(preview_and_move(release("acme.de")), "placed_staying") == [con]
   })
 }
 
@@ -225,24 +197,24 @@ test "only those who were placed by hand in the old company can be brought" {
   with_desk(_ => {
     expect place(tom, globex).status() == 200
     for stranger in [lee, pat, 99, sam, tom] {
-      expect refused("{both}, \"bring\": [{stranger}]") == "409 not_placed"
-      expect refused("{both}, \"bring\": [{con}, {stranger}]") == "409 not_placed"
+      expect refused(Move { ..both, bring: [stranger] }) == "409 not_placed"
+      expect refused(Move { ..both, bring: [con, stranger] }) == "409 not_placed"
     }
 
-    expect refused(`"domain": "nobody.org", "bring": null`) == "400 bring"
-    expect refused(`"domain": "nobody.org", "bring": [6, 6]`) == "400 bring"
-    expect refused(`"domain": "nobody.org", "bring": []`, "release") == "400 bring"
+    expect refused(unverified.with_raw("bring", "null")) == "400 bring"
+    expect refused(Move { ..unverified, bring: [con, con] }) == "400 bring"
+    expect refused(Move { ..release("nobody.org"), bring: [] }) == "400 bring"
   })
 }
 
 // ## A whole company
 
-const whole: Str = `"from_company_id": 1`
+const whole = purchase(acme, globex)
 
 test "a company that's bought gives up its domains and people, and keeps the rest" {
   with_desk(_ => {
     pending = file_claim(agent(), acme, "acme.org").int_at("id")
-    done = move(whole + `, "hold_back": [2]`)
+    done = preview_and_move(Move { ..whole, hold_back: [2] })
     expect done.json_at("domain") == "null"
     expect done.json_at("domains") == `["acme.com","acme.de","lab.acme.com"]`
     expect ids(done, "rehomed") == [sam, tom, ann, uwe, eva, con, lee]
@@ -264,18 +236,17 @@ test "a company with no domains can be bought, even if it has no people" {
     expect place(con, agency).status() == 200
 
     // Con's ticket is with Acme, which is a third company here.
-    done = move("\"from_company_id\": {agency}")
+    done = preview_and_move(purchase(agency, globex))
     expect done.json_at("domains") == "[]" and ids(done, "rehomed") == [con]
     expect tickets_of(globex).is_empty()
-    expect ids(move("\"from_company_id\": {agency}"), "rehomed").is_empty()
+    expect ids(preview_and_move(purchase(agency, globex)), "rehomed").is_empty()
   })
 }
 
 test "a company with over 100 domains can be bought" {
   with_desk(_ => {
-    sale = "\{{sites(100)}, \"kind\": \"spin_off\", \"to_company_id\": {initech}}"
-    expect agent().post("/moves", sale).status() == 200
-    expect move(`"from_company_id": 3`).int_at("domains.size") == 101
+    expect carry_out(acquisition_of_all(sites(100), initech).with_kind("spin_off")).status() == 200
+    expect preview_and_move(purchase(initech, globex)).int_at("domains.size") == 101
     expect domains_of(initech).is_empty() and people_of(globex) == [ida, pat]
   })
 }
@@ -283,31 +254,34 @@ test "a company with over 100 domains can be bought" {
 test "a company that's bought keeps the open tickets of those who had already left" {
   with_desk(_ => {
     expect place(uwe, globex).status() == 200 and place(eva, initech).status() == 200
-    expect ids(move(whole), "rehomed") == [sam, tom, ann, con, lee]
+    expect ids(preview_and_move(whole), "rehomed") == [sam, tom, ann, con, lee]
     expect tickets_of(acme) == [1, 2, 3]
   })
 }
 
 test "a whole company only goes to another, in an acquisition that names nothing else" {
   with_desk(_ => {
-    expect refused(`"from_company_id": 2`) == "409 already_there"
-    unknown = `"from_company_id": 99`
+    expect refused(purchase(globex, globex)) == "409 already_there"
+    unknown = purchase(99, globex)
     expect refused(unknown) == "404"
 
-    for kind in ["spin_off", "release"] { expect refused(unknown, kind) == "400 from_company_id" }
-    expect refused(whole + `, "bring": [6]`) == "400 bring"
-    expect refused(unknown + `, "bring": []`) == "400 bring"
-    expect refused(unknown + `, "domain": "acme.de"`) == "400 from_company_id"
-    expect refused("{unknown}, {both}") == "400 from_company_id"
-    expect refused(both + `, "from_company_id": null`) == "400 from_company_id"
+    for kind in ["spin_off", "release"] {
+      expect refused(unknown.with_kind(kind)) == "400 from_company_id"
+    }
+
+    expect refused(Move { ..whole, bring: [con] }) == "400 bring"
+    expect refused(Move { ..copy unknown, bring: [] }) == "400 bring"
+    expect refused(Move { ..german, from_company_id: 99 }) == "400 from_company_id"
+    expect refused(Move { ..both, from_company_id: 99 }) == "400 from_company_id"
+    expect refused(both.with_raw("from_company_id", "null")) == "400 from_company_id"
   })
 }
 
 test "a domain that's verified after a company's preview stops the move" {
   with_desk(_ => {
-    shown = preview(whole)
+    deal = previewed(whole)
     give_domain(acme, "acme.fr")
-    expect_stale(whole, shown)
+    expect_stale(deal)
   })
 }
 
@@ -315,7 +289,7 @@ test "a domain that's verified after a company's preview stops the move" {
 
 test "just the chosen people get places, and a spin-off's tickets go by those" {
   with_desk(_ => {
-    done = move(both + `, "contacts": [5, 2]`, "spin_off")
+    done = preview_and_move(Move { ..both, kind: "spin_off", contacts: [eva, tom] })
     expect ids(done, "named_contacts") == [tom, eva] and contacts(globex) == [tom, eva]
     expect ids(done, "gain_support") == [tom] and ids(done, "lose_support") == [ann, uwe]
     expect ticket_ids(done, "tickets_following") == [3]
@@ -325,7 +299,7 @@ test "just the chosen people get places, and a spin-off's tickets go by those" {
 
 test "an empty list of contacts fills no places" {
   with_desk(_ => {
-    done = move(`"domain": "acme.de", "contacts": []`)
+    done = preview_and_move(Move { ..german, contacts: [] })
     expect done.text_at("domain") == "acme.de" and done.json_at("domains") == `["acme.de"]`
     expect ids(done, "rehomed") == [uwe, eva] and ids(done, "lose_support") == [uwe, eva]
     expect ticket_ids(done, "tickets_following") == [2, 3] and contacts(globex).is_empty()
@@ -334,50 +308,53 @@ test "an empty list of contacts fills no places" {
 
 test "the chosen people have to move, and then to fit the free places" {
   with_desk(_ => {
-    expect refused(both + `, "contacts": [1, 2, 3, 4, 5]`) == "409 not_enough_places"
-    for chosen in ["[6]", "[99]", "[1, 2, 3, 4, 5, 9]"] {
-      expect refused(both + `, "contacts": ` + chosen) == "409 unaffected_person"
+    expect refused(Move { ..both, contacts: [sam, tom, ann, uwe, eva] }) == "409 not_enough_places"
+    choices: [List<Int>] = [[con], [99], [sam, tom, ann, uwe, eva, pat]]
+    for chosen in choices {
+      expect refused(Move { ..both, contacts: chosen }) == "409 unaffected_person"
     }
 
     expect place(ida, globex).status() == 200 and name_contact(agent(), globex, ida).status() == 204
-    expect refused(whole + `, "contacts": [8]`) == "409 unaffected_person"
-    expect refused(whole + `, "contacts": [1, 2, 6, 7]`) == "409 not_enough_places"
-    _ = move(whole + `, "contacts": [7, 6, 1]`)
+    expect refused(Move { ..whole, contacts: [ida] }) == "409 unaffected_person"
+    expect refused(Move { ..whole, contacts: [sam, tom, con, lee] }) == "409 not_enough_places"
+    _ = preview_and_move(Move { ..whole, contacts: [lee, con, sam] })
     expect contacts(globex) == [sam, con, lee, ida]
   })
 }
 
 test "a company without a contract has no places to choose for" {
   with_desk(_ => {
-    sale = `{"domain": "acme.de", "kind": "acquisition", "to_company_id": 3, "contacts": [4]}`
-    expect refusal(agent().post("/moves", sale)) == "409 not_enough_places"
-    expect ids(agent().post("/moves", sale.replace("[4]", "[]")), "rehomed") == [uwe, eva]
+    sale = acquisition("acme.de", initech)
+    expect refused(Move { ..copy sale, contacts: [uwe] }) == "409 not_enough_places"
+    expect ids(carry_out(Move { ..sale, contacts: [] }), "rehomed") == [uwe, eva]
   })
 }
 
 test "contacts can't be null, repeat anyone or be in a release" {
   with_desk(_ => {
-    for subject in [both, `"from_company_id": 99`] {
-      expect refused(subject + `, "contacts": null`) == "400 contacts"
-      expect refused(subject + `, "contacts": [4, 4]`) == "400 contacts"
-      expect refused(subject + `, "contacts": [4, null]`) == "400 contacts[1]"
+    for deal in [both, purchase(99, globex)] {
+      expect refused(deal.with_raw("contacts", "null")) == "400 contacts"
+      expect refused(Move { ..copy deal, contacts: [uwe, uwe] }) == "400 contacts"
+      expect refused(deal.with_raw("contacts", "[4, null]")) == "400 contacts[1]"
     }
 
-    expect refused(`"domain": "acme.de", "contacts": []`, "release") == "400 contacts"
+    expect refused(Move { ..release("acme.de"), contacts: [] }) == "400 contacts"
   })
 }
 
 test "the fingerprint covers who stays, who is brought and who is chosen, in any order" {
   with_desk(_ => {
-    before_placing = preview(both)
+    before_placing = previewed(both)
     expect place(lee, acme).status() == 200
-    expect_stale(both, before_placing)
+    expect_stale(before_placing)
 
-    shown = preview(both + `, "bring": [6, 7], "contacts": [1, 6], "hold_back": [2, 4]`)
-    expect_stale(both + `, "bring": [6], "contacts": [1, 6], "hold_back": [2, 4]`, shown)
-    expect_stale(both + `, "bring": [6, 7], "contacts": [2, 6], "hold_back": [2, 4]`, shown)
-    expect move(both + `, "bring": [7, 6], "contacts": [6, 1], "hold_back": [4, 2]`).body
-      == shown.body
+    deal = Move { ..both, bring: [con, lee], contacts: [sam, con], hold_back: [2, 4] }
+    shown = preview(deal)
+    expect_stale(Move { ..deal.with_fingerprint_of(shown), bring: [con] })
+    expect_stale(Move { ..deal.with_fingerprint_of(shown), contacts: [tom, con] })
+
+    reordered = Move { ..both, bring: [lee, con], contacts: [con, sam], hold_back: [4, 2] }
+    expect preview_and_move(reordered).body == shown.body
   })
 }
 
@@ -388,7 +365,7 @@ test "whatever fails, a company is bought whole or not at all, and a retry gets 
   with_desk(_ => {
     shown = preview(whole)
     client = agent().with_header("idempotency-key", "the deal")
-    _ = simulate(() => client.post("/moves", body(whole)))
+    _ = simulate(() => client.post("/moves", whole.body()))
 
     holders = test_db.rows("""
       select company_id from domain where name <> 'ops.acme.com'
@@ -397,7 +374,7 @@ test "whatever fails, a company is bought whole or not at all, and a retry gets 
       union select company_id from ticket where status = 'open'
       """)
     expect holders.size == 1
-    expect client.post("/moves", body(whole)).body == shown.body
+    expect client.post("/moves", whole.body()).body == shown.body
     expect contacts(globex) == [ann, uwe, eva, con]
   })
 }
@@ -405,9 +382,8 @@ test "whatever fails, a company is bought whole or not at all, and a retry gets 
 test "of two deals that share a domain, one gets all that it names and the other nothing" {
   set_time_limit(10m)
   with_desk(_ => {
-    rival = `{"domains": ["lab.acme.com", "acme.de"], "kind": "acquisition", "to_company_id": 3}`
-    bodies: List<Text> = [body(both), rival]
-    replies = simulate(only: [], () => tasks.map_index(2, i => agent().post("/moves", bodies[i])))
+    deals = [both, acquisition_of_all(["lab.acme.com", "acme.de"], initech)]
+    replies = simulate(only: [], () => tasks.map_index(2, i => carry_out(deals[i])))
 
     if replies[0].status() == 200 {
       expect refusal(replies[1]) == "409 mixed_companies"
@@ -423,7 +399,7 @@ test "while a company is bought, a newcomer goes with it and someone placed else
   set_time_limit(10m)
   with_desk(_ => {
     replies = simulate(only: [], () => tasks.map_index(3, i => match i {
-      0 => agent().post("/moves", body(whole))
+      0 => carry_out(whole)
       1 => place(con, initech)
       else => agent().post("/people", `{"email":"bo@acme.de","name":"Bo"}`)
     }))

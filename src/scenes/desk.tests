@@ -147,7 +147,18 @@ pub fn set_up_small_desk() -> (TestClient, TestClient) {
   (log_in("kim", 2), log_in("lee", 3))
 }
 
-pub data Deal is Json {
+// Expects `steps` to leave every row as it was.
+pub fn saving_nothing<T>(steps: fn() -> T) -> T {
+  stored = test_db.read_rows()
+  answer = steps()
+  expect test_db.read_rows() == stored
+  answer
+}
+
+// ## Moves
+
+// A move's request. A field that's none is left out of the body.
+pub data Move {
   domain: Text? = none,
   domains: List<Text>? = none,
   from_company_id: Int? = none,
@@ -155,22 +166,79 @@ pub data Deal is Json {
   to_company_id: Int? = none,
   bring: List<Int>? = none,
   contacts: List<Int>? = none,
-  hold_back: List<Int> = [],
+  hold_back: List<Int>? = none,
   fingerprint: Text? = none,
+  raw: List<(Text, Text)> = [],
 }
 
-pub fn acquisition(domain: Str, buyer: Int) -> Deal {
-  Deal { domain, kind: "acquisition", to_company_id: buyer }
+Move is Json { skip raw }
+
+pub fn acquisition(domain: Str, new_company: Int) -> Move {
+  Move { domain, kind: "acquisition", to_company_id: new_company }
 }
 
-pub fn spin_off(domain: Str, company: Int) -> Deal {
-  Deal { domain, kind: "spin_off", to_company_id: company }
+pub fn acquisition_of_all(domains: List<Text>, new_company: Int) -> Move {
+  Move { domains, kind: "acquisition", to_company_id: new_company }
 }
 
-pub fn release(domain: Str) -> Deal { Deal { domain, kind: "release" } }
+// An acquisition of a whole company.
+pub fn purchase(old_company: Int, new_company: Int) -> Move {
+  Move { from_company_id: old_company, kind: "acquisition", to_company_id: new_company }
+}
 
-pub fn preview(deal: Deal) -> Reply { agent().post("/moves/preview", json.encode(deal)) }
-pub fn carry_out(deal: Deal) -> Reply { agent().post("/moves", json.encode(deal)) }
+pub fn spin_off(domain: Str, new_company: Int) -> Move {
+  Move { domain, kind: "spin_off", to_company_id: new_company }
+}
+
+pub fn release(domain: Str) -> Move { Move { domain, kind: "release" } }
+
+// A release leaves out the new company.
+pub fn Move.with_kind(self, kind: Str) -> Move {
+  Move { ..copy self, kind, to_company_id: if kind == "release" { none } else { @to_company_id } }
+}
+
+pub fn Move.with_fingerprint_of(self, shown: Reply) -> Move {
+  Move { ..copy self, fingerprint: shown.text_at("fingerprint") }
+}
+
+// Sets a field to any JSON, such as a null.
+pub fn Move.with_raw(self, field: Str, value: Str) -> Move {
+  Move { ..copy self, raw: @raw + [(copy field, copy value)] }
+}
+
+pub fn Move.body(self) -> Text {
+  var fields = tree_of(json.encode(self))
+  for (field, value) in @raw { expect fields.put(field, tree_of(value)) }
+  fields.json()
+}
+
+fn tree_of(text: Str) -> json.Tree { json.Tree.read_json(text) else panic("it's JSON") }
+
+pub fn preview(move: Move) -> Reply { agent().post("/moves/preview", move.body()) }
+pub fn carry_out(move: Move) -> Reply { agent().post("/moves", move.body()) }
+
+// Returns the move with its own preview's fingerprint.
+pub fn previewed(move: Move) -> Move { move.with_fingerprint_of(preview(move)) }
+
+// Expects both routes to refuse it alike and change nothing. Returns the status and the code, or
+// for a 400, the field.
+pub fn refused(move: Move) -> Text {
+  answers = saving_nothing(() => [preview(move), carry_out(move)]).map(reply => {
+    match reply.status() {
+      400 => "400 {reply.text_at("field")}"
+      404 => "404"
+      else => refusal(reply)
+    }
+  })
+
+  expect answers[0] == answers[1]
+  answers[0]
+}
+
+// A preview doesn't compare fingerprints, so only the move is refused.
+pub fn expect_stale(move: Move) {
+  expect refusal(saving_nothing(() => carry_out(move))) == "409 stale_preview"
+}
 
 pub fn ticket_ids(reply: Reply, list: Str) -> List<Int> {
   List.filled_by(reply.int_at("{list}.size"), i => reply.int_at("{list}.{i}"))

@@ -1,4 +1,3 @@
-import json
 import keys { KeyChecks }
 import tasks
 import server/scenarios { wait }
@@ -58,7 +57,7 @@ test "whatever fails, a move happens whole or not at all, and a retry gets its o
     ann = add_contact("ann@acme.com", acme)
     _ = open_ticket(ann)
     client = agent().with_header("idempotency-key", "the deal")
-    body = json.encode(acquisition("acme.com", globex))
+    body = acquisition("acme.com", globex).body()
 
     _ = simulate(() => client.post("/moves", body))
     expect test_db.rows("""

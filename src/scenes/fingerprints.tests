@@ -1,13 +1,12 @@
 // What may happen between a preview and its move.
-import json
 import keys { KeyChecks }
 import tasks
 import server/scenarios { move_clock }
 import server/test_db
 import ./desk {
-  Deal, acquisition, add_contact, add_customer, add_person, agent, appoint, carry_out,
-  change_address, close, company_of, give_domain, ids, open_ticket, place, preview, raise, refusal,
-  set_contract, ticket_ids, with_server,
+  Move, acquisition, add_contact, add_customer, add_person, agent, appoint, carry_out,
+  change_address, close, company_of, expect_stale, give_domain, ids, open_ticket, place, previewed,
+  raise, refusal, refused, release, saving_nothing, set_contract, ticket_ids, with_server,
 }
 
 with scenarios
@@ -15,7 +14,7 @@ with Keys, KeyChecks = desk.fake_keys()
 
 // Globex is about to buy Acme. Ann gets its last place and her ticket follows, and Bo loses
 // support.
-data Sale { acme: Int, globex: Int, ann: Int, bo: Int, gus: Int, ticket: Int, deal: Deal }
+data Sale { acme: Int, globex: Int, ann: Int, bo: Int, gus: Int, ticket: Int, deal: Move }
 
 fn previewed_sale() -> Sale {
   (acme, globex) = (add_customer("acme.com", 2), add_customer("globex.com", 2))
@@ -24,10 +23,6 @@ fn previewed_sale() -> Sale {
   expect set_contract(globex, 2, ends_on: "2027-03-01").status() == 204
   ticket = open_ticket(ann)
   Sale { acme, globex, ann, bo, gus, ticket, deal: previewed(acquisition("acme.com", globex)) }
-}
-
-fn previewed(deal: Deal) -> Deal {
-  Deal { ..copy deal, fingerprint: preview(deal).text_at("fingerprint") }
 }
 
 type Change =
@@ -79,11 +74,10 @@ test "any change to a move's outcome stops it, until it's previewed again" {
     var sale = previewed_sale()
     sale.undergo(change)
 
-    stored = test_db.read_rows()
-    expect refusal(carry_out(sale.deal)) == "409 stale_preview"
-    fresh = previewed(sale.deal)
-    expect test_db.read_rows() == stored  // Neither the refusal nor the preview saved anything.
+    expect_stale(sale.deal)
+    fresh = saving_nothing(() => previewed(sale.deal))
 
+    stored = test_db.read_rows()
     expect carry_out(fresh).status() == 200
     expect test_db.read_rows() != stored
   })
@@ -125,51 +119,33 @@ test "a fingerprint may be left out, but may not be null" {
     ann = add_person("ann@acme.com.es")
     deal = acquisition("acme.com.es", globex)
 
-    for route in ["/moves", "/moves/preview"] {
-      reply = agent().post(route, with_field(deal, "fingerprint", "null"))
-      expect reply.status() == 400 and reply.text_at("field") == "fingerprint"
-    }
-
+    expect refused(deal.with_raw("fingerprint", "null")) == "400 fingerprint"
     expect company_of(ann) == acme
     expect agent().get("/domains?company_id={acme}").text_at("items.0.name") == "acme.com.es"
 
-    expect refusal(carry_out(Deal { ..copy deal, fingerprint: "" })) == "409 stale_preview"
+    expect_stale(Move { ..copy deal, fingerprint: "" })
     expect carry_out(deal).status() == 200 and company_of(ann) == globex
   })
 }
 
 test "nothing that a failed script might send for a fingerprint or hold_back lets a move go ahead" {
   with_server(() => {
-    sale = previewed_sale()
-    stored = test_db.read_rows()
+    deal = Move { ..previewed_sale().deal, fingerprint: none }
     for value in ["null", "false", "0", "\{}", "[null]"] {
       for field in ["fingerprint", "hold_back"] {
-        reply = agent().post("/moves", with_field(sale.deal, field, value))
-        expect reply.status() == 400 and reply.text_at("field").starts_with(field)
+        expect refused(deal.with_raw(field, value)).starts_with("400 {field}")
       }
     }
 
     for fingerprint in ["", " ", "null", "undefined"] {
-      expect refusal(carry_out(Deal { ..copy sale.deal, fingerprint })) == "409 stale_preview"
+      expect_stale(Move { ..copy deal, fingerprint })
     }
-
-    expect test_db.read_rows() == stored
   })
 }
 
 test "a release's to_company_id may be null" {
   with_server(() => {
     _ = add_customer("acme.com", 1)
-    body = `{"domain":"acme.com","kind":"release","to_company_id":null}`
-    expect agent().post("/moves", body).status() == 200
+    expect carry_out(release("acme.com").with_raw("to_company_id", "null")).status() == 200
   })
-}
-
-// Returns a request with the deal's domain, kind and buyer, and one field whose value is any JSON.
-fn with_field(deal: Deal, name: Str, value: Str) -> Text {
-  terms = json.object().put("domain", deal.domain).put("kind", deal.kind)
-  terms
-    .put("to_company_id", deal.to_company_id)
-    .put(name, json.decode<json.RawJson>(value))
-    .finish()
 }

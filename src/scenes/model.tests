@@ -5,9 +5,9 @@ import keys { KeyChecks }
 import time { Date }
 import server/scenarios { Reply, TestClient, move_clock }
 import ./desk {
-  Deal, add_administrator, add_company, add_person, agent, appoint, carry_out, change_address,
+  Move, add_administrator, add_company, add_person, agent, appoint, carry_out, change_address,
   close, file_claim, has_support, ids, log_in, name_contact, place, preview, raise, refusal,
-  set_contract, ticket_ids, verify, with_server,
+  refused, set_contract, ticket_ids, verify, with_server,
 }
 
 with scenarios
@@ -185,10 +185,10 @@ fn Model.act(edit self, action: Action) {
     :deal(terms) => @deal(terms)
     :release(site) => {
       before = copy self
-      deal = desk.release(domain_of(site))
-      seller = @owners.swap_remove(site) else return expect_refusal(deal, "not_verified")
+      move = desk.release(domain_of(site))
+      seller = @owners.swap_remove(site) else return expect_refusal(move, "not_verified")
       @drop_leavers()
-      @expect_move(before, deal, [site], seller, @owner(site))
+      @expect_move(before, move, [site], seller, @owner(site))
     }
     :place(person, company) => {
       expect_status(place(person, company), true)
@@ -265,12 +265,10 @@ fn Model.act(edit self, action: Action) {
   @drop_leavers()
 }
 
-fn expect_refusal(deal: Deal, code: Str) {
-  expect refusal(preview(deal)) == "409 {code}" and refusal(carry_out(deal)) == "409 {code}"
-}
+fn expect_refusal(move: Move, code: Str) { expect refused(move) == "409 {code}" }
 
 fn Model.deal(edit self, terms: Terms) {
-  var deal = Deal { kind: "{terms.kind}", to_company_id: terms.buyer }
+  var deal = Move { kind: "{terms.kind}", to_company_id: terms.buyer }
   sites: List<Site> = match terms.subject {
     :one(site) => [site]
     :several(first, second, third) => Set.of([first, second, third else first]).keys()
@@ -308,7 +306,7 @@ fn Model.deal(edit self, terms: Terms) {
 // Adds the lists to the deal, and carries it out on the model. Returns the code if it's refused.
 fn Model.hand_over(
   edit self,
-  edit deal: Deal,
+  edit deal: Move,
   terms: Terms,
   sites: [Site],
   seller: Company,
@@ -337,9 +335,10 @@ fn Model.hand_over(
     ticket.is_open and ticket.company == seller and movers.has(ticket.person)
   })
 
-  if terms.holds_first_back and affected.first() is some(ticket) { deal.hold_back = [ticket.id] }
+  held = affected.first_items(if terms.holds_first_back { 1 } else { 0 }).map(ticket => ticket.id)
+  deal.hold_back = held
   takes_tickets = deal.kind == "acquisition" or @is_in_force(buyer)
-  may_follow = affected.filter(ticket => takes_tickets and not deal.hold_back.has(ticket.id))
+  may_follow = affected.filter(ticket => takes_tickets and not held.has(ticket.id))
 
   for (was_contact, is_waiting) in [(true, true), (true, false), (false, true), (false, false)] {
     for person in movers {
@@ -355,7 +354,7 @@ fn Model.hand_over(
   supported = persons.filter(person => @has_support(person))
   for edit ticket in @tickets {
     if affected.has(ticket)
-        and not deal.hold_back.has(ticket.id)
+        and not held.has(ticket.id)
         and (deal.kind == "acquisition" or supported.has(ticket.person)) {
       ticket.company = buyer
     }
@@ -372,14 +371,14 @@ fn has_others(listed: List<Int>?, eligible: [Person]) -> Bool {
 fn Model.expect_move(
   self,
   before: Model,
-  deal: Deal,
+  move: Move,
   sites: [Site],
   seller: Company,
   buyer: Company?,
 ) {
-  shown = preview(deal)
+  shown = preview(move)
   expect_status(shown, true)
-  expect carry_out(deal).body == shown.body
+  expect carry_out(move).body == shown.body
   expect shown.int_at("from_company_id") == seller
   expect shown.json_at("to_company_id").to_int() == buyer
   expect shown.json_at("domains") == json.encode(sites.map(site => copy domain_of(site)).sorted())

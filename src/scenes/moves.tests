@@ -1,11 +1,10 @@
-import json
 import keys { KeyChecks }
 import server/scenarios
 import ./desk {
-  Deal, acquisition, add_administrator, add_contact, add_customer, add_person, agent, appoint,
-  carry_out, close, file_claim, give_domain, has_support, log_in, place, closed_ticket, company_of,
-  contacts, ids, open_ticket, preview, refusal, release, set_contract, spin_off, ticket_ids,
-  with_server,
+  Move, acquisition, add_administrator, add_contact, add_customer, add_person, agent, appoint,
+  carry_out, close, closed_ticket, company_of, contacts, expect_stale, file_claim, give_domain,
+  has_support, ids, log_in, open_ticket, place, preview, previewed, refusal, refused, release,
+  set_contract, spin_off, ticket_ids, with_server,
 }
 
 with scenarios
@@ -41,18 +40,17 @@ test "what isn't a move is refused" {
   with_server(() => {
     (acme, globex) = (add_customer("acme.com", 1), add_customer("globex.com", 1))
     closed = closed_ticket(add_contact("ann@acme.com", acme))
-    expect refusal(preview(acquisition("other.com", acme))) == "409 not_verified"
-    expect refusal(preview(acquisition("gmail.com", acme))) == "409 not_verified"
-    expect refusal(preview(release("eu.acme.com"))) == "409 not_verified"
-    expect refusal(preview(spin_off("eu.acme.com", acme))) == "409 already_there"
-    expect preview(acquisition("acme.com", 99)).status() == 404
+    expect refused(acquisition("other.com", acme)) == "409 not_verified"
+    expect refused(acquisition("gmail.com", acme)) == "409 not_verified"
+    expect refused(release("eu.acme.com")) == "409 not_verified"
+    expect refused(spin_off("eu.acme.com", acme)) == "409 already_there"
+    expect refused(acquisition("acme.com", 99)) == "404"
 
     deal = acquisition("acme.com", globex)
-    expect preview(Deal { ..copy deal, to_company_id: none }).status() == 400
-    expect preview(Deal { ..copy deal, kind: "release" }).status() == 400
-    expect refusal(preview(Deal { ..copy deal, hold_back: [closed] })) == "409 unaffected_ticket"
-    expect add_administrator("gil", globex).post("/moves/preview", json.encode(deal)).status()
-      == 403
+    expect refused(Move { ..copy deal, to_company_id: none }) == "400 to_company_id"
+    expect refused(Move { ..copy deal, kind: "release" }) == "400 to_company_id"
+    expect refused(Move { ..copy deal, hold_back: [closed] }) == "409 unaffected_ticket"
+    expect add_administrator("gil", globex).post("/moves/preview", deal.body()).status() == 403
   })
 }
 
@@ -65,10 +63,9 @@ test "an acquisition brings people and open tickets, and the buyer never sees a 
     (closed, open, secret) = (closed_ticket(ann), open_ticket(ann), open_ticket(ann))
     expect file_claim(gil, globex, "acme.com").status() == 201
 
-    deal = Deal { ..acquisition("acme.com", globex), hold_back: [secret] }
+    deal = Move { ..acquisition("acme.com", globex), hold_back: [secret] }
     shown = preview(deal)
-    expect carry_out(Deal { ..copy deal, fingerprint: shown.text_at("fingerprint") }).body
-      == shown.body
+    expect carry_out(deal.with_fingerprint_of(shown)).body == shown.body
     expect company_of(ann) == globex and company_of(bo) == globex
     expect contacts(globex) == [incumbent, ann] and contacts(acme).is_empty()
     expect has_support("ann@acme.com") and not has_support("bo@eu.acme.com")
@@ -141,11 +138,10 @@ test "a move is refused if it would no longer do what its preview showed" {
   with_server(() => {
     (acme, globex) = (add_customer("acme.com", 1), add_customer("globex.com", 1))
     ann = add_contact("ann@acme.com", acme)
-    var deal = acquisition("acme.com", globex)
-    deal.fingerprint = preview(deal).text_at("fingerprint")
+    deal = previewed(acquisition("acme.com", globex))
 
     _ = add_contact("gus@globex.com", globex)
-    expect refusal(carry_out(deal)) == "409 stale_preview"
+    expect_stale(deal)
     expect company_of(ann) == acme
   })
 }

@@ -2,7 +2,9 @@
 import keys { KeyChecks }
 import server/scenarios { Reply, anonymous }
 import server/test_db
-import ./desk { agent, ids, log_in, refusal, set_up_small_desk, with_server }
+import ./desk {
+  agent, ids, log_in, purchase, refusal, saving_nothing, set_up_small_desk, with_server,
+}
 
 with scenarios
 with Keys, KeyChecks = desk.fake_keys()
@@ -34,10 +36,8 @@ test "a mistyped or empty filter is refused by name, once the caller has been le
 test "a move with a fingerprint in its query is refused, and changes nothing" {
   with_server(() => {
     _ = set_up_small_desk()
-    stored = test_db.read_rows()
-    deal = `{"from_company_id":1,"kind":"acquisition","to_company_id":2}`
-    expect_refused(agent().post("/moves?fingerprint=wrong", deal), "fingerprint")
-    expect test_db.read_rows() == stored
+    reply = saving_nothing(() => agent().post("/moves?fingerprint=wrong", purchase(1, 2).body()))
+    expect_refused(reply, "fingerprint")
   })
 }
 

@@ -7,7 +7,7 @@ import server/scenarios { Reply, TestClient }
 import server/test_db
 import server/two_worlds { Worlds }
 import ./desk {
-  Deal, acquisition, add_administrator, add_contact, add_customer, agent, carry_out, close,
+  Move, acquisition, add_administrator, add_contact, add_customer, agent, carry_out, close,
   closed_ticket, file_claim, give_domain, ids, open_ticket, raise, release, spin_off, with_server,
 }
 
@@ -90,13 +90,13 @@ test "after a move, the new company can't tell what stayed with the old one" {
     even_out_numbers()
 
     hold_back = ids(agent().get("/tickets?person_id={bo}&status=open"))
-    deal = if kind == "release" {
+    move = if kind == "release" {
       release(sold)
     } else {
-      Deal { domain: sold, kind, to_company_id: buyer, hold_back }
+      Move { domain: sold, kind, to_company_id: buyer, hold_back }
     }
 
-    expect ids(carry_out(deal), "rehomed") == [ann, bo, cy]
+    expect ids(carry_out(move), "rehomed") == [ann, bo, cy]
     pry(edit worlds, bea, buyer, bo)
   })
 }

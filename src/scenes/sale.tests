@@ -1,15 +1,14 @@
 // The exact answers about one small sale, including those that README.md warns of. Each scene
 // starts from the same desk.
-import json
 import keys { KeyChecks }
 import sql
 import server/db
 import server/scenarios { Reply }
 import server/test_db
 import ./desk {
-  Deal, acquisition, add_contact, add_customer, add_person, agent, carry_out, change_address,
-  company_of, file_claim, give_domain, has_support, ids, open_ticket, preview, refusal, spin_off,
-  ticket_ids, verify, with_server,
+  Move, acquisition, add_contact, add_customer, add_person, agent, carry_out, change_address,
+  company_of, file_claim, give_domain, has_support, ids, open_ticket, preview, purchase, refusal,
+  refused, spin_off, ticket_ids, verify, with_server,
 }
 
 with scenarios
@@ -33,11 +32,7 @@ fn with_desk(scene: fn()) {
   })
 }
 
-fn sale() -> Deal { acquisition("acme.com", globex) }
-
-fn purchase() -> Deal {
-  Deal { from_company_id: acme, kind: "acquisition", to_company_id: globex }
-}
+const sale = acquisition("acme.com", globex)
 
 // Returns the names of the reply's lists that aren't empty.
 fn filled_lists(reply: Reply) -> List<Text> {
@@ -51,7 +46,7 @@ fn filled_lists(reply: Reply) -> List<Text> {
 
 test "a preview has a known fingerprint, and doesn't list a subdomain that stays" {
   with_desk(() => {
-    shown = preview(sale())
+    shown = preview(sale)
     expect filled_lists(shown) == ["domains", "rehomed", "named_contacts", "tickets_following"]
     expect shown.json_at("domains") == `["acme.com"]`
     expect ids(shown, "rehomed") == [ann] and ids(shown, "named_contacts") == [ann]
@@ -63,33 +58,22 @@ test "a preview has a known fingerprint, and doesn't list a subdomain that stays
 
 test "a request with several bad fields is told of the same one by both routes" {
   with_desk(() => {
-    for route in ["/moves/preview", "/moves"] {
-      for (body, field) in [
-        (`{"kind":"release","fingerprint":null}`, "fingerprint"),
-        (
-          `{"domain":"acme.com","kind":"release","to_company_id":2,"bring":[],"contacts":[]}`,
-          "bring",
-        ),
-        (`{"domain":"acme.com","kind":"acquisition","to_company_id":null}`, "to_company_id"),
-      ] {
-        reply = agent().post(route, body)
-        expect reply.status() == 400 and reply.text_at("field") == field
-      }
-
-      expect agent().post(route, json.encode(acquisition("nobody.org", 99))).status() == 404
-    }
+    expect refused(Move { kind: "release" }.with_raw("fingerprint", "null")) == "400 fingerprint"
+    expect refused(Move { ..sale, kind: "release", bring: [], contacts: [] }) == "400 bring"
+    expect refused(sale.with_raw("to_company_id", "null")) == "400 to_company_id"
+    expect refused(acquisition("nobody.org", 99)) == "404"
   })
 }
 
 test "a move is refused for bring, then contacts, then hold_back, and then its fingerprint" {
   with_desk(() => {
-    var move = Deal { ..sale(), bring: [99], contacts: [eve], hold_back: [2], fingerprint: "wrong" }
+    var move = Move { ..sale, bring: [99], contacts: [eve], hold_back: [2], fingerprint: "wrong" }
     expect refusal(carry_out(move)) == "409 not_placed"
     move.bring = none
     expect refusal(carry_out(move)) == "409 unaffected_person"
     move.contacts = none
     expect refusal(carry_out(move)) == "409 unaffected_ticket"
-    move.hold_back = []
+    move.hold_back = none
     expect refusal(carry_out(move)) == "409 stale_preview"
   })
 }
@@ -97,7 +81,7 @@ test "a move is refused for bring, then contacts, then hold_back, and then its f
 test "someone who takes the buyer's address before the deal leaves their ticket behind" {
   with_desk(() => {
     expect change_address(agent(), ann, "ann@globex.com").status() == 200
-    done = carry_out(purchase())
+    done = carry_out(purchase(acme, globex))
     expect ids(done, "rehomed") == [eve] and ticket_ids(done, "tickets_following") == [2]
     expect ticket_ids(done, "tickets_staying").is_empty()
     expect ids(agent().get("/tickets?company_id={acme}&status=open")) == [1]
@@ -107,11 +91,12 @@ test "someone who takes the buyer's address before the deal leaves their ticket 
 
 test "a claim that a bought company left pending still verifies for it" {
   with_desk(() => {
-    expect carry_out(purchase()).status() == 200 and verify(pending_claim).status() == 200
+    expect carry_out(purchase(acme, globex)).status() == 200
+      and verify(pending_claim).status() == 200
     newcomer = add_person("de@acme.de")
     expect company_of(newcomer) == acme
 
-    again = carry_out(purchase())
+    again = carry_out(purchase(acme, globex))
     expect filled_lists(again) == ["domains", "rehomed"]
     expect again.json_at("domains") == `["acme.de"]` and ids(again, "rehomed") == [newcomer]
   })
@@ -142,8 +127,8 @@ test "a move whose reply is too large to keep is done once, and its repeat is re
     }
 
     client = agent().with_header("idempotency-key", "the sale")
-    expect client.post("/moves", json.encode(sale())).int_at("rehomed.size") == 14_001
-    expect refusal(client.post("/moves", json.encode(sale()))) == "409 already_done"
+    expect client.post("/moves", sale.body()).int_at("rehomed.size") == 14_001
+    expect refusal(client.post("/moves", sale.body())) == "409 already_done"
     expect test_db.rows("select id from person where company_id = 2").size == 14_001
   })
 }

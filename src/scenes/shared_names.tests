@@ -8,8 +8,8 @@ import ../database
 import ../main
 import ../names { domain }
 import ./desk {
-  acquisition, add_person, agent, carry_out, company_of, file_claim, give_domain, ids, preview,
-  refusal, release, spin_off, verify,
+  acquisition, acquisition_of_all, add_person, agent, carry_out, company_of, file_claim,
+  give_domain, ids, purchase, refusal, refused, release, saving_nothing, spin_off, verify,
 }
 
 with scenarios
@@ -153,14 +153,10 @@ test "no other company gets a public domain that was already verified, or part o
 
 // Expects the first claim to be Globex's pending one on `name`.
 fn expect_stays_with_acme(name: Str) {
-  stored = test_db.read_rows()
-  expect refusal(verify(1)) == "422 public_domain"
+  expect refusal(saving_nothing(() => verify(1))) == "422 public_domain"
   for deal in [acquisition(name, globex), spin_off(name, globex)] {
-    expect refusal(preview(deal)) == "422 public_domain"
-    expect refusal(carry_out(deal)) == "422 public_domain"
+    expect refused(deal) == "422 public_domain"
   }
-
-  expect test_db.read_rows() == stored
 }
 
 test "an old claim can only be rejected, and an old public domain can only be released" {
@@ -169,10 +165,7 @@ test "an old claim can only be rejected, and an old public domain can only be re
     expect refusal(verify(1)) == "422 public_domain"
     expect agent().post("/claims/1/reject", "").status() == 200
 
-    deal = acquisition("hotmail.com.au", globex)
-    expect refusal(preview(deal)) == "422 public_domain"
-    expect refusal(carry_out(deal)) == "422 public_domain"
-
+    expect refused(acquisition("hotmail.com.au", globex)) == "422 public_domain"
     expect carry_out(release("hotmail.com.au")).status() == 200
     expect company_of(1) is none
   })
@@ -180,19 +173,12 @@ test "an old claim can only be rejected, and an old public domain can only be re
 
 test "a release doesn't pass a public domain to the company that has a name above it" {
   with_old_database([verified(acme, "yahoo.com.es"), verified(globex, "com.es")], () => {
-    expect refusal(carry_out(release("yahoo.com.es"))) == "422 public_domain"
+    expect refused(release("yahoo.com.es")) == "422 public_domain"
     expect company_of(1) == acme
 
     for name in ["com.es", "yahoo.com.es"] { expect carry_out(release(name)).status() == 200 }
     expect company_of(1) is none
   })
-}
-
-fn expect_release_refused(name: Str) {
-  stored = test_db.read_rows()
-  expect refusal(preview(release(name))) == "422 public_domain"
-  expect refusal(carry_out(release(name))) == "422 public_domain"
-  expect test_db.read_rows() == stored
 }
 
 test "a release doesn't pass a company's own name to another that still has its suffix" {
@@ -205,7 +191,10 @@ test "a release doesn't pass a company's own name to another that still has its 
   ]
 
   with_old_database(rows, () => {
-    for name in ["foo.com.es", "empty.com.es"] { expect_release_refused(name) }
+    for name in ["foo.com.es", "empty.com.es"] {
+      expect refused(release(name)) == "422 public_domain"
+    }
+
     for name in ["eu.foo.com.es", "own.com.es", "com.es"] {
       expect carry_out(release(name)).status() == 200 and company_of(1) == globex
     }
@@ -229,7 +218,7 @@ test "a release gives another company a name just if anyone could have it, and t
       giver = holders[depth] else continue
       above = if depth == 2 and holders[1] is not none { 1 } else { 0 }
       if holders[above] != giver and above < barred {
-        expect_release_refused(names[depth])
+        expect refused(release(names[depth])) == "422 public_domain"
       } else {
         expect carry_out(release(names[depth])).int_at("to_company_id") == holders[above]
         holders[depth] = none
@@ -242,18 +231,12 @@ test "a release gives another company a name just if anyone could have it, and t
 
 test "one public domain or suffix stops a whole deal, until it's released" {
   name = each("gmx.fr", "bk.ru", "com.es")
-  subject = each(`"from_company_id":1`, "\"domains\":[\"acme.com\",\"{name}\",\"zenith.com\"]")
+  deal = each(purchase(acme, globex), acquisition_of_all(["acme.com", name, "zenith.com"], globex))
   rows = [verified(acme, "acme.com"), verified(acme, name), verified(acme, "zenith.com")]
   with_old_database(rows, () => {
-    terms = `"kind":"acquisition","to_company_id":2`
-    stored = test_db.read_rows()
-    for route in ["/moves/preview", "/moves"] {
-      expect refusal(agent().post(route, "\{{subject},{terms}}")) == "422 public_domain"
-    }
-
-    expect test_db.read_rows() == stored
+    expect refused(deal) == "422 public_domain"
     expect carry_out(release(name)).status() == 200
-    expect ids(agent().post("/moves", "\{\"from_company_id\":1,{terms}}"), "rehomed") == [1, 3]
+    expect ids(carry_out(purchase(acme, globex)), "rehomed") == [1, 3]
   })
 }
 

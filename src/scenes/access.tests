@@ -3,9 +3,9 @@ import server/access_test { Customer }
 import server/request_search
 import server/scenarios
 import ./desk {
-  Move, add_administrator, add_company, add_contact, add_person, agent, appoint, carry_out,
-  change_address, close, file_claim, log_in, name_contact, place, preview, previewed, purchase,
-  raise, release, set_contract, spin_off, verify, with_server,
+  Move, add_administrator, add_agent, add_company, add_contact, add_person, agent, appoint,
+  carry_out, change_address, close, file_claim, log_in, name_contact, place, preview, previewed,
+  purchase, raise, release, set_contract, spin_off, verify, with_server,
 }
 
 with scenarios
@@ -37,7 +37,7 @@ fn set_up_company(name: Str) -> Customer {
   leaver = log_in("leaver of {name}", account)
 
   // The test copies the last request for a token, which would otherwise sign the leaver out.
-  _ = log_in("spare agent", agent().post("/agents", `{"name":"Sam"}`).int_at("id"))
+  _ = log_in("spare agent", add_agent("Sam"))
 
   Customer {
     people: [admin],

@@ -2,8 +2,8 @@ import keys { KeyChecks }
 import tasks
 import server/scenarios { wait }
 import ./desk {
-  add_administrator, add_company, add_person, agent, appoint, file_claim, give_domain, log_in,
-  place, refusal, verify, with_server, with_token,
+  add_administrator, add_agent, add_company, add_person, agent, appoint, file_claim, give_domain,
+  log_in, place, refusal, verify, with_server, with_token,
 }
 
 with scenarios
@@ -11,7 +11,7 @@ with Keys, KeyChecks = desk.fake_keys()
 
 test "a new token ends the last one, and removing an account ends them all" {
   with_server(() => {
-    id = agent().post("/agents", `{"name":"Kim"}`).int_at("id")
+    id = add_agent("Kim")
     (first, second) = (log_in("kim", id), log_in("kim", id))
     expect first.get("/accounts").status() == 401
     expect second.get("/accounts").text_at("items.1.name") == "Kim"
@@ -67,7 +67,7 @@ test "an administrator is one of the company's people, and stops when they leave
 
 test "a token that's replaced during its own request can't take the account back" {
   with_server(() => {
-    id = agent().post("/agents", `{"name":"Kim"}`).int_at("id")
+    id = add_agent("Kim")
     thief = log_in("thief", id).with_slow_body(500ms)
 
     // The thief is signed in once their headers arrive, and Kim gets a new token before their body.
@@ -85,7 +85,7 @@ test "a token that's replaced during its own request can't take the account back
 
 test "a write that's retried with a new token is still only done once" {
   with_server(() => {
-    id = agent().post("/agents", `{"name":"Kim"}`).int_at("id")
+    id = add_agent("Kim")
     companies = List.filled_by(2, _ => {
       kim = log_in("kim", id).with_header("idempotency-key", "add Acme")
       kim.post("/companies", `{"name":"Acme"}`).int_at("id")

@@ -5,7 +5,7 @@ import server/scenarios { Reply, TestClient, wait }
 import server/test_db
 import ../database
 import ./desk {
-  acquisition, add_administrator, add_customer, add_person, agent, appoint, carry_out,
+  acquisition, add_administrator, add_agent, add_customer, add_person, agent, appoint, carry_out,
   change_address, closed_ticket, company_of, contacts, give_domain, has_support, ids, log_in,
   look_up, name_contact, open_ticket, place, raise, refusal, with_server,
 }
@@ -185,9 +185,7 @@ test "the old company isn't shown the new address, nor the new company the old t
 
 // ## Races and failures
 
-fn second_agent() -> TestClient {
-  log_in("kim", agent().post("/agents", `{"name":"Kim"}`).int_at("id"))
-}
+fn second_agent() -> TestClient { log_in("kim", add_agent("Kim")) }
 
 fn email_of(person: Int) -> Text { agent().get("/people/{person}").text_at("email") }
 

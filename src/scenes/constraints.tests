@@ -1,11 +1,10 @@
 import keys { KeyChecks }
 import sql
-import server/db
 import server/scenarios
 import server/test_db
 import ./desk {
-  add_contact, add_customer, add_person, appoint, closed_ticket, add_company, agent, file_claim,
-  give_domain, company_of, open_ticket, with_server, ask_for_token, set_up_small_desk,
+  add_company, add_contact, add_customer, add_person, agent, appoint, ask_for_token, closed_ticket,
+  company_of, file_claim, give_domain, open_ticket, set_up_small_desk, try_sql, with_server,
 }
 
 with scenarios
@@ -20,31 +19,29 @@ test "the database refuses a write that would break a rule" {
     _ = add_person("cy@eu.acme.com")
     _ = (closed_ticket(ann), open_ticket(ann))
 
-    with db.Pool = db.new_pool(), db.Db = test_db.of_scene() {
-      expect refusal("update person set company_id = 2 where id = 3")
-        .contains("most_specific_domain_decides")
-      expect refusal("insert into domain values ('eu.acme.com', 2, now())")
-        .contains("most_specific_domain_decides")
-      expect refusal("delete from domain where name = 'acme.com'")
-        .contains("most_specific_domain_decides")
-      expect refusal("insert into domain values ('gmail.com', 2, now())")
-        .contains("verified_domain_is_not_listed")
-      expect refusal("insert into domain values ('a.gmail.com', 2, now())")
-        .contains("verified_domain_is_not_listed")
-      expect refusal("update domain set name = 'gmail.com' where company_id = 2")
-        .contains("domain_keeps_its_name")
-      expect refusal("update ticket set company_id = 2 where id = 1")
-        .contains("closed_ticket_never_changes")
-      expect refusal("update ticket set status = 'open' where id = 1")
-        .contains("closed_ticket_never_changes")
-      expect refusal("update ticket set raised_by_company_id = 2 where id = 2")
-        .contains("ticket_keeps_its_origin")
-      expect refusal("insert into named_contact values (2, 1)").contains("more named contacts")
-      expect refusal("insert into named_contact values (2, 2)")
-        .contains("named_contact_company_id_person_id_fkey")
-      expect refusal("update person set company_id = 2, is_placed_by_hand = true where id = 2")
-        .contains("account_company_id_person_id_fkey")
-    }
+    expect try_sql("update person set company_id = 2 where id = 3")
+      .contains("most_specific_domain_decides")
+    expect try_sql("insert into domain values ('eu.acme.com', 2, now())")
+      .contains("most_specific_domain_decides")
+    expect try_sql("delete from domain where name = 'acme.com'")
+      .contains("most_specific_domain_decides")
+    expect try_sql("insert into domain values ('gmail.com', 2, now())")
+      .contains("verified_domain_is_not_listed")
+    expect try_sql("insert into domain values ('a.gmail.com', 2, now())")
+      .contains("verified_domain_is_not_listed")
+    expect try_sql("update domain set name = 'gmail.com' where company_id = 2")
+      .contains("domain_keeps_its_name")
+    expect try_sql("update ticket set company_id = 2 where id = 1")
+      .contains("closed_ticket_never_changes")
+    expect try_sql("update ticket set status = 'open' where id = 1")
+      .contains("closed_ticket_never_changes")
+    expect try_sql("update ticket set raised_by_company_id = 2 where id = 2")
+      .contains("ticket_keeps_its_origin")
+    expect try_sql("insert into named_contact values (2, 1)").contains("more named contacts")
+    expect try_sql("insert into named_contact values (2, 2)")
+      .contains("named_contact_company_id_person_id_fkey")
+    expect try_sql("update person set company_id = 2, is_placed_by_hand = true where id = 2")
+      .contains("account_company_id_person_id_fkey")
   })
 }
 
@@ -53,11 +50,9 @@ test "the database refuses to delete a ticket" {
     ann = add_contact("ann@acme.com", add_customer("acme.com", 1))
     _ = (closed_ticket(ann), open_ticket(ann))
 
-    with db.Pool = db.new_pool(), db.Db = test_db.of_scene() {
-      expect refusal("delete from ticket where id = 1").contains("ticket_is_never_deleted")
-      expect refusal("delete from ticket where id = 2").contains("ticket_is_never_deleted")
-      _ = refusal("truncate ticket")  // This error doesn't name the rule.
-    }
+    expect try_sql("delete from ticket where id = 1").contains("ticket_is_never_deleted")
+    expect try_sql("delete from ticket where id = 2").contains("ticket_is_never_deleted")
+    _ = try_sql("truncate ticket")  // This error doesn't name the rule.
 
     expect test_db.rows("select id from ticket").size == 2
   })
@@ -82,10 +77,8 @@ test "the database ties a person's domains to their address" {
         """,
     ]
 
-    with db.Pool = db.new_pool(), db.Db = test_db.of_scene() {
-      for statement in statements {
-        expect refusal(statement).contains("person_domains_match_address")
-      }
+    for statement in statements {
+      expect try_sql(statement).contains("person_domains_match_address")
     }
   })
 }
@@ -103,25 +96,21 @@ test "the database takes the oddest names that the server does" {
 test "the database refuses another spelling of a domain" {
   with_server(() => {
     _ = add_customer("acme.com", 1)
-    with db.Pool = db.new_pool(), db.Db = test_db.of_scene() {
-      expect refusal("insert into domain values ('GMail.com', 1, now())")
-        .contains("domain_has_one_spelling")
-      expect refusal("insert into public_domain values ('acme.com.')")
-        .contains("public_domain_has_one_spelling")
-    }
+    expect try_sql("insert into domain values ('GMail.com', 1, now())")
+      .contains("domain_has_one_spelling")
+    expect try_sql("insert into public_domain values ('acme.com.')")
+      .contains("public_domain_has_one_spelling")
   })
 }
 
 test "the database refuses a provider's domain that isn't listed" {
   with_server(() => {
     _ = add_customer("acme.com", 1)
-    with db.Pool = db.new_pool(), db.Db = test_db.of_scene() {
-      for provider in "aol gmx hotmail live outlook yahoo yandex mail.gmx".words() {
-        for ending in "kz com.es co.ug me.uk govt.nz ne.jp or.kr gob.mx".words() {
-          name = "{provider}.{ending}"
-          expect refusal("insert into domain values ({name}, 1, now())")
-            .contains("verified_domain_is_not_a_provider")
-        }
+    for provider in "aol gmx hotmail live outlook yahoo yandex mail.gmx".words() {
+      for ending in "kz com.es co.ug me.uk govt.nz ne.jp or.kr gob.mx".words() {
+        name = "{provider}.{ending}"
+        expect try_sql("insert into domain values ({name}, 1, now())")
+          .contains("verified_domain_is_not_a_provider")
       }
     }
   })
@@ -152,17 +141,15 @@ test "a name is refused just if it overlaps a listed one, by the database too" (
       expect agent().put("/public-domains/{name}", "").status() == 204
     }
 
-    with db.Pool = db.new_pool(), db.Db = test_db.of_scene() {
-      for name in close_names.words() {
-        (status, outcome) = if overlaps(name, listed) {
-          (422, "verified_domain_is_not_listed")
-        } else {
-          (201, "it was saved")
-        }
-
-        expect file_claim(agent(), acme, name).status() == status
-        expect refusal("insert into domain values ({name}, 1, now())").contains(outcome)
+    for name in close_names.words() {
+      (status, outcome) = if overlaps(name, listed) {
+        (422, "verified_domain_is_not_listed")
+      } else {
+        (201, "it was saved")
       }
+
+      expect file_claim(agent(), acme, name).status() == status
+      expect try_sql("insert into domain values ({name}, 1, now())").contains(outcome)
     }
   })
 }
@@ -185,17 +172,10 @@ test "the database refuses a token that outlasts its issuer, or that they couldn
     (kim, _) = set_up_small_desk()
     expect ask_for_token(kim, 4).status() == 201
 
-    with db.Pool = db.new_pool(), db.Db = test_db.of_scene() {
-      expect refusal("delete from account where id = 2").contains("account_token_issued_by_fkey")
-      expect refusal("update account set token_issued_by = 2 where id = 3")
-        .contains("agent_token_has_allowed_issuer")
-      expect refusal("update account set token_hash = null where id = 4")
-        .contains("only_a_token_has_an_issuer")
-    }
+    expect try_sql("delete from account where id = 2").contains("account_token_issued_by_fkey")
+    expect try_sql("update account set token_issued_by = 2 where id = 3")
+      .contains("agent_token_has_allowed_issuer")
+    expect try_sql("update account set token_hash = null where id = 4")
+      .contains("only_a_token_has_an_issuer")
   })
-}
-
-fn refusal(statement: Sql) -> Text {
-  db.transaction(tx => tx.execute(db.unchecked(statement))) catch e { return "{e.detail()}" }
-  "it was saved"
 }

@@ -2,6 +2,7 @@
 // network and clock. The clock starts on 2027-03-01.
 import json { Json }
 import keys { FakeKeys }
+import sql
 import server/db { Schema }
 import server/scenarios { Reply, TestClient, as_user }
 import server/test_db
@@ -56,6 +57,13 @@ pub fn place(person: Int, company: Int) -> Reply {
 
 pub fn company_of(person: Int) -> Int? {
   agent().get("/people/{person}").json_at("company_id").to_int()
+}
+
+// Returns their account.
+pub fn add_agent(name: Str, by: TestClient = agent()) -> Int {
+  reply = by.post("/agents", json.object().put("name", name).finish())
+  expect reply.status() == 201
+  reply.int_at("id")
 }
 
 pub fn ask_for_token(client: TestClient, account: Int) -> Reply {
@@ -129,10 +137,7 @@ pub fn closed_ticket(person: Int) -> Int { close(open_ticket(person)).int_at("id
 // Acme (1) and Globex (2) each have a contact with a ticket. Accounts 2 and 3 are the agents Kim
 // and Lee, who are returned. Accounts 4 and 5 are the contacts Ann and Gus, who have no tokens yet.
 pub fn set_up_small_desk() -> (TestClient, TestClient) {
-  for name in ["Kim", "Lee"] {
-    expect agent().post("/agents", json.object().put("name", name).finish()).status() == 201
-  }
-
+  for name in ["Kim", "Lee"] { _ = add_agent(name) }
   for (name, domain) in [("ann", "acme.com"), ("gus", "globex.com")] {
     company = add_company(domain)
     give_domain(company, domain)
@@ -145,6 +150,21 @@ pub fn set_up_small_desk() -> (TestClient, TestClient) {
   }
 
   (log_in("kim", 2), log_in("lee", 3))
+}
+
+// ## The database
+
+// Saves a statement behind the server's back, in a transaction of its own.
+pub fn run_sql(statement: Sql) {
+  with db.Pool = db.new_pool(), db.Db = test_db.of_scene() {
+    db.transaction(tx => tx.execute(db.unchecked(statement)))
+  }
+}
+
+// Returns the database's reason for refusing a statement, or else "it was saved".
+pub fn try_sql(statement: Sql) -> Text {
+  run_sql(statement) catch e { return "{e.detail()}" }
+  "it was saved"
 }
 
 // Expects `steps` to leave every row as it was.

@@ -5,8 +5,8 @@ import tasks
 import server/scenarios { TestClient, wait }
 import server/test_db
 import ./desk {
-  acquisition, add_contact, add_customer, agent, appoint, carry_out, change_address, file_claim,
-  log_in, open_ticket, place, release, with_server, ask_for_token, with_token,
+  acquisition, add_agent, add_contact, add_customer, agent, appoint, ask_for_token, carry_out,
+  change_address, file_claim, log_in, open_ticket, place, release, with_server, with_token,
 }
 
 with scenarios
@@ -49,7 +49,7 @@ const kim = 3
 fn set_up() {
   (acme, _) = (add_customer("acme.com", 2), add_customer("globex.com", 2))
   expect appoint(add_contact("ann@acme.com", acme), acme).int_at("id") == ann
-  expect agent().post("/agents", `{"name":"Kim"}`).int_at("id") == kim
+  expect add_agent("Kim") == kim
   expect file_claim(agent(), acme, "acme.org").int_at("id") == 3
   _ = open_ticket(add_contact("bo@acme.com", acme))
 }

@@ -1,14 +1,12 @@
 // Each scene is played twice, with and without another company's secrets. An administrator then
 // calls every route, and has to be sent the same bytes both times.
 import keys { KeyChecks }
-import sql
-import server/db
 import server/scenarios { Reply, TestClient }
-import server/test_db
 import server/two_worlds { Worlds }
 import ./desk {
   Move, acquisition, add_administrator, add_contact, add_customer, agent, carry_out, close,
-  closed_ticket, file_claim, give_domain, ids, open_ticket, raise, release, spin_off, with_server,
+  closed_ticket, file_claim, give_domain, ids, open_ticket, raise, release, run_sql, spin_off,
+  with_server,
 }
 
 with scenarios
@@ -44,10 +42,7 @@ fn add_secrets(company: Int, contact: Int) -> Reply {
 // Numbers are given out across the whole desk, so a gap in them shows how busy it has been. That's
 // an open question in NOTES.md, and the one difference that these tests leave out.
 fn even_out_numbers() {
-  statement: Sql = "select setval('ticket_id_seq', 20), setval('claim_id_seq', 20)"
-  with db.Pool = db.new_pool(), db.Db = test_db.of_scene() {
-    db.transaction(tx => tx.execute(db.unchecked(statement)))
-  }
+  run_sql("select setval('ticket_id_seq', 20), setval('claim_id_seq', 20)")
 }
 
 // Asks for the secrets in the ways that two_worlds doesn't find by itself.

@@ -2,13 +2,12 @@
 // starts from the same desk.
 import keys { KeyChecks }
 import sql
-import server/db
 import server/scenarios { Reply }
 import server/test_db
 import ./desk {
   Move, acquisition, add_contact, add_customer, add_person, agent, carry_out, change_address,
   company_of, file_claim, give_domain, has_support, ids, open_ticket, preview, purchase, refusal,
-  refused, spin_off, ticket_ids, verify, with_server,
+  refused, run_sql, spin_off, ticket_ids, verify, with_server,
 }
 
 with scenarios
@@ -122,10 +121,7 @@ test "a move whose reply is too large to keep is done once, and its repeat is re
     """
 
   with_desk(() => {
-    with db.Pool = db.new_pool(), db.Db = test_db.of_scene() {
-      db.transaction(tx => tx.execute(db.unchecked(crowd)))
-    }
-
+    run_sql(crowd)
     client = agent().with_header("idempotency-key", "the sale")
     expect client.post("/moves", sale.body()).int_at("rehomed.size") == 14_001
     expect refusal(client.post("/moves", sale.body())) == "409 already_done"

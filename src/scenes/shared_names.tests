@@ -1,16 +1,12 @@
 // Draws names at which strangers have addresses, and tries each way that a company could get one.
 import keys { KeyChecks }
 import sql
-import server/db { Schema }
 import server/scenarios
-import server/test_db
-import ../database
-import ../main
-import ../names { domain }
 import ./desk {
   acquisition, acquisition_of_all, add_person, agent, carry_out, company_of, file_claim,
   give_domain, ids, purchase, refusal, refused, release, saving_nothing, spin_off, verify,
 }
+import ./old_desk { listed, pending, unused, verified, with_old_database }
 
 with scenarios
 with Keys, KeyChecks = desk.fake_keys()
@@ -50,32 +46,6 @@ type Depth = Int where 0 <= it <= 2
 
 const acme = 1
 const globex = 2
-
-// Starts the server on a database from when only the listed names were refused.
-fn with_old_database(rows: [Sql], scene: fn()) {
-  companies: List<Sql> = ["insert into company (name) values ('Acme'), ('Globex')"]
-  test_db.run(main.main, database.Migrations.steps[..22], inserts: companies + rows, scene)
-}
-
-fn pending(company: Int, name: Str) -> Sql {
-  "insert into claim (company_id, domain) values ({company}, {name})"
-}
-
-fn listed(name: Str) -> Sql { "insert into public_domain (name) values ({name})" }
-
-// The company has verified `name`, and someone there has joined it.
-fn verified(company: Int, name: Str) -> Sql {
-  email = "x@{name}"
-  enclosing = domain(name).enclosing()
-  """
-    with verified as (insert into domain values ({name}, {company}, now())),
-      x as (insert into person (email, name, company_id) values ({email}, 'X', {company}) returning id)
-    insert into person_domain select id, unnest({enclosing}::text[]) from x
-    """
-}
-
-// The company has verified `name`, and nobody has an address there.
-fn unused(company: Int, name: Str) -> Sql { "insert into domain values ({name}, {company}, now())" }
 
 // Expects the first claim to be a pending one on `name`.
 fn expect_nobody_gets(name: Str) {

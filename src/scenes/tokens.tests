@@ -3,12 +3,11 @@ import json
 import keys { KeyChecks }
 import sql
 import tasks
-import server/db { Schema }
 import server/scenarios { TestClient }
-import server/test_db
-import ../database
-import ../main
-import ./desk { agent, ask_for_token, ids, refusal, set_up_small_desk, with_server, with_token }
+import ./desk {
+  add_agent, agent, ask_for_token, ids, refusal, set_up_small_desk, with_server, with_token,
+}
+import ./old_desk { with_old_database }
 
 with scenarios
 with Keys, KeyChecks = desk.fake_keys()
@@ -40,8 +39,7 @@ test "only account 1 issues a token for another agent" {
     expect refusal(ask_for_token(kim, 1)) == "409 first_agent"
     expect ask_for_token(kim, 99).status() == 404
 
-    added = kim.post("/agents", `{"name":"Sam"}`)
-    expect added.status() == 201 and ask_for_token(kim, added.int_at("id")).status() == 403
+    expect ask_for_token(kim, add_agent("Sam", by: kim)).status() == 403
 
     expect issuers() == [(2, 1), (3, 1)]
     expect statuses([issue(kim, 2), kim]) == [200, 401]
@@ -69,12 +67,12 @@ test "removing an agent ends the current tokens that they issued, and leaves tho
 }
 
 test "a token from before issuers were recorded keeps working, and has none" {
-  inserts: [Sql] = [
+  rows: [Sql] = [
     "insert into account (name, role) values ('Kim', 'agent')",
     "insert into account (name, role, token_hash) values ('Lee', 'agent', sha256('an-old-token-of-lee'))",
   ]
 
-  test_db.run(main.main, database.Migrations.steps[..22], inserts: inserts, () => {
+  with_old_database(rows, () => {
     lee = with_token("lee", "an-old-token-of-lee")
     expect agent().delete("/accounts/2").status() == 204
     expect statuses([lee]) == [200] and issuers().is_empty()
@@ -84,7 +82,7 @@ test "a token from before issuers were recorded keeps working, and has none" {
 
 test "a repeated request for a token issues another, so one's own can't be retried" {
   with_server(() => {
-    kim = agent().post("/agents", `{"name":"Kim"}`).int_at("id")
+    kim = add_agent("Kim")
     keyed = agent().with_header("idempotency-key", "Kim's token")
     (first, second) = (issue(keyed, kim), issue(keyed, kim))
     expect statuses([first, second]) == [401, 200]

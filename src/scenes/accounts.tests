@@ -1,27 +1,13 @@
+// What an administrator's account is for, and who can have one. tokens.tests has signing in.
 import keys { KeyChecks }
-import tasks
-import server/scenarios { wait }
+import server/scenarios
 import ./desk {
-  add_administrator, add_agent, add_company, add_person, agent, appoint, file_claim, give_domain,
-  log_in, place, refusal, verify, with_server, with_token,
+  add_administrator, add_company, add_person, agent, appoint, file_claim, give_domain, log_in,
+  place, refusal, verify, with_server,
 }
 
 with scenarios
 with Keys, KeyChecks = desk.fake_keys()
-
-test "a new token ends the last one, and removing an account ends them all" {
-  with_server(() => {
-    id = add_agent("Kim")
-    (first, second) = (log_in("kim", id), log_in("kim", id))
-    expect first.get("/accounts").status() == 401
-    expect second.get("/accounts").text_at("items.1.name") == "Kim"
-    expect refusal(second.delete("/accounts/1")) == "409 first_agent"
-    expect refusal(second.post("/accounts/1/token", "")) == "409 first_agent"
-
-    expect agent().delete("/accounts/{id}").status() == 204
-    expect second.get("/accounts").status() == 401
-  })
-}
 
 test "an administrator claims domains for their own company, and can't verify them" {
   with_server(() => {
@@ -62,35 +48,5 @@ test "an administrator is one of the company's people, and stops when they leave
     expect ann.get("/people").status() == 401
     expect agent().delete("/people/{person}/placement").status() == 200
     expect ann.get("/people").status() == 401
-  })
-}
-
-test "a token that's replaced during its own request can't take the account back" {
-  with_server(() => {
-    id = add_agent("Kim")
-    thief = log_in("thief", id).with_slow_body(500ms)
-
-    // The thief is signed in once their headers arrive, and Kim gets a new token before their body.
-    replies = tasks.map_index(2, i => {
-      if i == 0 { return thief.post("/accounts/{id}/token", "\{}") }
-
-      wait(100ms)
-      agent().post("/accounts/{id}/token", "")
-    })
-
-    expect replies[0].status() == 401
-    expect with_token("kim", replies[1].text_at("token")).get("/accounts").status() == 200
-  })
-}
-
-test "a write that's retried with a new token is still only done once" {
-  with_server(() => {
-    id = add_agent("Kim")
-    companies = List.filled_by(2, _ => {
-      kim = log_in("kim", id).with_header("idempotency-key", "add Acme")
-      kim.post("/companies", `{"name":"Acme"}`).int_at("id")
-    })
-
-    expect companies == [1, 1]
   })
 }

@@ -2,11 +2,12 @@
 // access ends in the meantime, the request must show nothing and save nothing.
 import keys { KeyChecks }
 import tasks
-import server/scenarios { TestClient, wait }
+import server/scenarios { Reply, TestClient, wait }
 import server/test_db
 import ./desk {
   acquisition, add_agent, add_contact, add_customer, agent, appoint, ask_for_token, carry_out,
-  change_address, file_claim, log_in, open_ticket, place, release, with_server, with_token,
+  change_address, file_claim, ids, log_in, open_ticket, place, refusal, release, with_server,
+  with_token,
 }
 
 with scenarios
@@ -54,21 +55,27 @@ fn set_up() {
   _ = open_ticket(add_contact("bo@acme.com", acme))
 }
 
-// Calls `meanwhile` between the requests' headers and their bodies. Returns their statuses, and
-// whether they saved anything.
-fn interrupt(client: TestClient, requests: [Request], meanwhile: fn()) -> (List<Int>, Bool) {
-  (statuses, stored) = tasks.all(
+// What became of some requests, and of the call that came between their headers and their bodies.
+data Interrupted { replies: List<Reply>, has_saved: Bool, interruption: Reply }
+
+fn Interrupted.statuses(self) -> List<Int> { @replies.map(reply => reply.status()) }
+
+fn Interrupted.is_shut_out(self) -> Bool {
+  @statuses().all(status => status == 401) and not @has_saved
+}
+
+fn interrupt(client: TestClient, requests: [Request], meanwhile: fn() -> Reply) -> Interrupted {
+  (replies, (interruption, stored)) = tasks.all(
     () => tasks.map(requests, request => {
-      client.with_slow_body(1s).call(request.method, request.path, request.body).status()
+      client.with_slow_body(1s).call(request.method, request.path, request.body)
     }),
     () => {
       wait(100ms)
-      meanwhile()
-      test_db.read_rows()
+      (meanwhile(), test_db.read_rows())
     },
   )
 
-  (statuses, test_db.read_rows() != stored)
+  Interrupted { replies, has_saved: test_db.read_rows() != stored, interruption }
 }
 
 type Ending =
@@ -79,9 +86,9 @@ type Ending =
   | domain_sold
   | domain_released
 
-fn end_access(account: Int, ending: Ending) {
+fn end_access(account: Int, ending: Ending) -> Reply {
   reply = match ending {
-    :token_replaced => agent().post("/accounts/{account}/token", "")
+    :token_replaced => ask_for_token(agent(), account)
     :account_removed => agent().delete("/accounts/{account}")
     :placed_elsewhere => place(1, 2)
     :address_changed => change_address(agent(), 1, "ann@globex.com")
@@ -90,14 +97,14 @@ fn end_access(account: Int, ending: Ending) {
   }
 
   expect reply.status() < 300
+  reply
 }
 
 fn expect_shut_out(account: Int, requests: [Request], ending: Ending) {
   with_server(() => {
     set_up()
     leaver = log_in("leaver", account)
-    (statuses, has_saved) = interrupt(leaver, requests, () => end_access(account, ending))
-    expect statuses == requests.map(_ => 401) and not has_saved
+    expect interrupt(leaver, requests, () => end_access(account, ending)).is_shut_out()
   })
 }
 
@@ -114,9 +121,28 @@ test "a request can't be finished once the agent who issued its token is removed
   with_server(() => {
     set_up()
     kept = with_token("kept", ask_for_token(log_in("kim", kim), ann).text_at("token"))
-    (statuses, has_saved) =
-      interrupt(kept, administrators_requests, () => end_access(kim, :account_removed))
-    expect statuses == administrators_requests.map(_ => 401) and not has_saved
+    held = interrupt(kept, administrators_requests, () => end_access(kim, :account_removed))
+    expect held.is_shut_out()
+  })
+}
+
+test "a token that's replaced during its own request can't take the account back" {
+  with_server(() => {
+    set_up()
+    request = Request { method: "POST", path: "/accounts/{kim}/token" }
+    held = interrupt(log_in("thief", kim), [request], () => end_access(kim, :token_replaced))
+    expect held.is_shut_out()
+    expect with_token("kim", held.interruption.text_at("token")).get("/accounts").status() == 200
+  })
+}
+
+test "an administrator who is moved in the middle of a request can't finish it" {
+  with_server(() => {
+    set_up()
+    request = Request { method: "POST", path: "/companies/1/claims", body: `{"domain":"acme.net"}` }
+    held = interrupt(log_in("ann", ann), [request], () => end_access(ann, :domain_sold))
+    expect refusal(held.replies[0]) == "401 account_ended" and held.interruption.status() == 200
+    expect ids(agent().get("/claims?status=pending")) == [3]  // That's the one from set_up.
   })
 }
 
@@ -126,7 +152,7 @@ test "the same requests succeed if it's someone else's token that's replaced" {
   with_server(() => {
     set_up()
     stayer = log_in("stayer", account)
-    (statuses, has_saved) = interrupt(stayer, requests, () => end_access(other, :token_replaced))
-    expect statuses.all(status => 200 <= status <= 204) and has_saved
+    held = interrupt(stayer, requests, () => end_access(other, :token_replaced))
+    expect held.statuses().all(status => 200 <= status <= 204) and held.has_saved
   })
 }

@@ -1,11 +1,11 @@
+// Moves that race with other writes, or meet a fault.
 import keys { KeyChecks }
 import tasks
-import server/scenarios { wait }
+import server/scenarios
 import server/test_db
 import ./desk {
-  acquisition, add_contact, add_customer, add_person, agent, appoint, carry_out, close,
-  closed_ticket, company_of, contacts, file_claim, ids, log_in, name_contact, open_ticket, raise,
-  refusal, set_contract, ticket_ids, with_server,
+  acquisition, add_contact, add_customer, add_person, agent, carry_out, close, company_of, contacts,
+  ids, name_contact, open_ticket, ticket_ids, with_server,
 }
 
 with scenarios
@@ -68,25 +68,5 @@ test "whatever fails, a move happens whole or not at all, and a retry gets its o
 
     expect ids(client.post("/moves", body), "named_contacts") == [ann]
     expect contacts(globex) == [ann]
-  })
-}
-
-test "an administrator who is moved in the middle of a request can't finish it" {
-  with_server(() => {
-    (acme, globex) = (add_customer("acme.com", 1), add_customer("globex.com", 1))
-    ann = log_in("ann", appoint(add_person("ann@acme.com"), acme).int_at("id"))
-
-    // She's signed in once her headers arrive, and the move happens before her body has.
-    replies = tasks.map_index(2, i => {
-      if i == 0 {
-        return file_claim(ann.with_slow_body(500ms), acme, "acme.org")
-      }
-
-      wait(100ms)
-      carry_out(acquisition("acme.com", globex))
-    })
-
-    expect refusal(replies[0]) == "401 account_ended" and replies[1].status() == 200
-    expect ids(agent().get("/claims?status=pending")).is_empty()
   })
 }

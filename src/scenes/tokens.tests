@@ -1,11 +1,12 @@
-// Who may issue a token, and what becomes of it when they're removed.
+// Who may issue a token, and when it stops working. ended_access.tests has the requests that are
+// still arriving then.
 import json
 import keys { KeyChecks }
 import sql
 import tasks
 import server/scenarios { TestClient }
 import ./desk {
-  add_agent, agent, ask_for_token, ids, refusal, set_up_small_desk, with_server, with_token,
+  add_agent, agent, ask_for_token, ids, log_in, refusal, set_up_small_desk, with_server, with_token,
 }
 import ./old_desk { with_old_database }
 
@@ -31,6 +32,20 @@ fn issuers() -> List<(Int, Int)> {
 data Listed is json.Json { items: List<Account> }
 data Account { id: Int, token_issued_by: Int? = none }
 Account is json.Json { null_is_none = false }
+
+test "a new token ends the last one, and removing an account ends them all" {
+  with_server(() => {
+    id = add_agent("Kim")
+    (first, second) = (log_in("kim", id), log_in("kim", id))
+    expect first.get("/accounts").status() == 401
+    expect second.get("/accounts").text_at("items.1.name") == "Kim"
+    expect refusal(second.delete("/accounts/1")) == "409 first_agent"
+    expect refusal(second.post("/accounts/1/token", "")) == "409 first_agent"
+
+    expect agent().delete("/accounts/{id}").status() == 204
+    expect second.get("/accounts").status() == 401
+  })
+}
 
 test "only account 1 issues a token for another agent" {
   with_server(() => {
@@ -90,6 +105,18 @@ test "a repeated request for a token issues another, so one's own can't be retri
     own = second.with_header("idempotency-key", "my token")
     expect ask_for_token(own, kim).status() == 201
     expect ask_for_token(own, kim).status() == 401
+  })
+}
+
+test "a write that's retried with a new token is still only done once" {
+  with_server(() => {
+    id = add_agent("Kim")
+    companies = List.filled_by(2, _ => {
+      kim = log_in("kim", id).with_header("idempotency-key", "add Acme")
+      kim.post("/companies", `{"name":"Acme"}`).int_at("id")
+    })
+
+    expect companies == [1, 1]
   })
 }
 

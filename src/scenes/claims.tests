@@ -37,35 +37,6 @@ test "a rejected or withdrawn claim can't be verified, but can be made again" {
   })
 }
 
-test "a public domain can't be claimed, however it's spelled" {
-  with_server(() => {
-    acme = add_company("Acme")
-    for domain in ["gmail.com", "GMail.com.", "eu.gmail.com", "yahoo.co.uk", "co.uk", "org.uk"] {
-      expect refusal(file_claim(agent(), acme, domain)) == "422 public_domain"
-    }
-
-    for text in ["com", " gmail.com", "gmail.com..", "*.gmail.com"] {
-      expect file_claim(agent(), acme, text).status() == 400
-    }
-
-    give_domain(acme, "acme.co.uk")
-  })
-}
-
-test "a domain can't be both public and verified, whichever comes first" {
-  with_server(() => {
-    acme = add_company("Acme")
-    id = file_claim(agent(), acme, "isp.net").int_at("id")
-    expect agent().put("/public-domains/mail.isp.net", "").status() == 204
-    expect refusal(verify(id)) == "422 public_domain"
-
-    give_domain(acme, "eu.acme.com")
-    for domain in ["acme.com", "eu.acme.com", "mail.eu.acme.com"] {
-      expect agent().put("/public-domains/{domain}", "").status() == 409
-    }
-  })
-}
-
 test "verifying doesn't take a domain, or part of one, from another company" {
   with_server(() => {
     (acme, globex) = (add_company("Acme"), add_company("Globex"))

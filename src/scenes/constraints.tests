@@ -1,10 +1,12 @@
+// The rules that the database keeps by itself. Those against public domains are tested with the
+// rest of that rule, in public_domains.tests.
 import keys { KeyChecks }
 import sql
 import server/scenarios
 import server/test_db
 import ./desk {
-  add_company, add_contact, add_customer, add_person, agent, appoint, ask_for_token, closed_ticket,
-  company_of, file_claim, give_domain, open_ticket, set_up_small_desk, try_sql, with_server,
+  add_contact, add_customer, add_person, appoint, ask_for_token, closed_ticket, company_of,
+  open_ticket, set_up_small_desk, try_sql, with_server,
 }
 
 with scenarios
@@ -25,10 +27,6 @@ test "the database refuses a write that would break a rule" {
       .contains("most_specific_domain_decides")
     expect try_sql("delete from domain where name = 'acme.com'")
       .contains("most_specific_domain_decides")
-    expect try_sql("insert into domain values ('gmail.com', 2, now())")
-      .contains("verified_domain_is_not_listed")
-    expect try_sql("insert into domain values ('a.gmail.com', 2, now())")
-      .contains("verified_domain_is_not_listed")
     expect try_sql("update domain set name = 'gmail.com' where company_id = 2")
       .contains("domain_keeps_its_name")
     expect try_sql("update ticket set company_id = 2 where id = 1")
@@ -100,70 +98,6 @@ test "the database refuses another spelling of a domain" {
       .contains("domain_has_one_spelling")
     expect try_sql("insert into public_domain values ('acme.com.')")
       .contains("public_domain_has_one_spelling")
-  })
-}
-
-test "the database refuses a provider's domain that isn't listed" {
-  with_server(() => {
-    _ = add_customer("acme.com", 1)
-    for provider in "aol gmx hotmail live outlook yahoo yandex mail.gmx".words() {
-      for ending in "kz com.es co.ug me.uk govt.nz ne.jp or.kr gob.mx".words() {
-        name = "{provider}.{ending}"
-        expect try_sql("insert into domain values ({name}, 1, now())")
-          .contains("verified_domain_is_not_a_provider")
-      }
-    }
-  })
-}
-
-// These sort close together, both forward and backward, and some end with others.
-const close_names: Str = """
-  a.com b.com aa.com a-a.com 0a.com a.a.com b.a.com a.aa.com a.a-a.com a.0a.com a.b.a.com a.ab.a.com
-  a.co a.com.com
-  """
-
-type Picks = List<u8> where it.size <= 4
-
-fn close_picks(picks: Picks) -> List<Text> {
-  names = close_names.words().list()
-  picks.map(pick => copy names[Int(pick) % names.size])
-}
-
-fn overlaps(name: Str, others: [Text]) -> Bool {
-  others.any(other => ".{name}".ends_with(".{other}") or ".{other}".ends_with(".{name}"))
-}
-
-test "a name is refused just if it overlaps a listed one, by the database too" (picks: Picks) {
-  with_server(() => {
-    acme = add_company("Acme")
-    listed = close_picks(picks)
-    for name in listed {
-      expect agent().put("/public-domains/{name}", "").status() == 204
-    }
-
-    for name in close_names.words() {
-      (status, outcome) = if overlaps(name, listed) {
-        (422, "verified_domain_is_not_listed")
-      } else {
-        (201, "it was saved")
-      }
-
-      expect file_claim(agent(), acme, name).status() == status
-      expect try_sql("insert into domain values ({name}, 1, now())").contains(outcome)
-    }
-  })
-}
-
-test "a name can be listed just if it overlaps no verified one" (picks: Picks) {
-  with_server(() => {
-    acme = add_company("Acme")
-    verified = Set.of(close_picks(picks)).keys()
-    for name in verified { give_domain(acme, name) }
-
-    for name in close_names.words() {
-      status = if overlaps(name, verified) { 409 } else { 204 }
-      expect agent().put("/public-domains/{name}", "").status() == status
-    }
   })
 }
 

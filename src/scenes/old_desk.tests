@@ -10,7 +10,10 @@ import ../names { domain }
 // refused, and nobody recorded who issued a token.
 const old_step_count = 22
 
-// Starts today's server on a database from then, which has Acme (1), Globex (2) and `rows`.
+pub const acme = 1
+pub const globex = 2
+
+// Starts today's server on a database from then, which has those two companies and `rows`.
 pub fn with_old_database(rows: [Sql], scene: fn()) {
   companies: List<Sql> = ["insert into company (name) values ('Acme'), ('Globex')"]
   test_db.run(

@@ -5,8 +5,7 @@ import server/scenarios { Reply, TestClient }
 import server/two_worlds { Worlds }
 import ./desk {
   Move, acquisition, add_administrator, add_contact, add_customer, agent, carry_out, close,
-  closed_ticket, file_claim, give_domain, ids, open_ticket, raise, release, run_sql, spin_off,
-  with_server,
+  closed_ticket, file_claim, give_domain, ids, open_ticket, raise, release, run_sql, with_server,
 }
 
 with scenarios

@@ -1,4 +1,5 @@
-// Draws names at which strangers have addresses, and tries each way that a company could get one.
+// An old database may hold a public domain or a suffix, from before those were refused. It still
+// opens, and no other company can come by that name.
 import keys { KeyChecks }
 import sql
 import server/scenarios
@@ -6,78 +7,11 @@ import ./desk {
   acquisition, acquisition_of_all, add_person, agent, carry_out, company_of, file_claim,
   give_domain, ids, purchase, refusal, refused, release, saving_nothing, spin_off, verify,
 }
-import ./old_desk { listed, pending, unused, verified, with_old_database }
+import ./old_desk { acme, globex, listed, pending, unused, verified, with_old_database }
+import ./public_domains { Suffix, expect_nobody_gets }
 
 with scenarios
 with Keys, KeyChecks = desk.fake_keys()
-
-type Letter = u8 where 'a' <= it <= 'z'
-data Country { first: Letter, second: Letter }
-
-fn Country.code(self) -> Text { "{Char(@first)}{Char(@second)}" }
-
-type Sector = ac | co | com | edu | gov | net | org
-type Suffix = national(Sector, Country) | microsoft
-
-fn Suffix.domain(self) -> Text {
-  match self {
-    :national(sector, country) => "{sector}.{country.code()}"
-    :microsoft => "onmicrosoft.com"
-  }
-}
-
-type Provider = aol | gmx | hotmail | live | outlook | yahoo | yandex
-type Irregular = me_uk | govt_nz | ne_jp | or_kr | gob_mx
-
-type Public =
-  | in_country(Provider, Country)
-  | in_sector(Provider, Sector, Country)
-  | in_irregular(Provider, Irregular)
-
-fn Public.domain(self) -> Text {
-  match self {
-    :in_country(provider, country) => "{provider}.{country.code()}"
-    :in_sector(provider, sector, country) => "{provider}.{sector}.{country.code()}"
-    :in_irregular(provider, suffix) => "{provider}.{suffix.name.replace("_", ".")}"
-  }
-}
-
-type Depth = Int where 0 <= it <= 2
-
-const acme = 1
-const globex = 2
-
-// Expects the first claim to be a pending one on `name`.
-fn expect_nobody_gets(name: Str) {
-  expect refusal(file_claim(agent(), acme, name)) == "422 public_domain"
-  expect refusal(verify(1)) == "422 public_domain"
-  expect company_of(add_person("stranger@{name}")) is none
-  expect agent().delete("/claims/1").status() == 204
-}
-
-test "no company gets a suffix, and each can have its own name below it" (suffix: Suffix) {
-  name = suffix.domain()
-  with_old_database([pending(globex, name)], () => {
-    expect_nobody_gets(name)
-    expect refusal(agent().put("/public-domains/{name}", "")) == "422 registry"
-
-    give_domain(acme, "acme.{name}")
-    expect company_of(add_person("ann@acme.{name}")) == acme
-    expect company_of(add_person("bo@rival.{name}")) is none
-  })
-}
-
-test "no company gets a provider's domain, or a name below it" (public: Public, depth: Depth) {
-  name = "{"mail.".repeat(depth)}{public.domain()}"
-  with_old_database([pending(globex, name)], () => {
-    expect agent().put("/public-domains/{name}", "").status() == 204
-    _ = agent().delete("/public-domains/{name}")  // This is refused if it's built in.
-    expect_nobody_gets(name)
-
-    give_domain(acme, "not{public.domain()}")
-    give_domain(acme, "{name}.acme.com")
-  })
-}
 
 test "a domain that's newly built in stays public, even if an agent had added it" {
   name = each("bk.ru", "tutamail.com")

@@ -1,5 +1,18 @@
 // The tables, and the rules that Postgres checks before each commit, whichever route made the
 // change.
+//
+// The steps below are a history, so they include rules that were dropped later. These are the ones
+// in force, besides the keys and checks in the tables' own definitions:
+// - A verified domain isn't public: verified_domain_is_not_listed, listed_domain_is_not_verified
+//   and verified_domain_is_not_a_provider.
+// - A name can't get round those: domain_keeps_its_name, public_domain_is_fixed,
+//   built_in_domain_stays_public, domain_has_one_spelling and public_domain_has_one_spelling.
+// - Each person is in the right company: most_specific_domain_decides and
+//   person_domains_match_address.
+// - A company's named contacts fit its contract: contacts_within_allowance.
+// - A ticket's past is kept: closed_ticket_never_changes, ticket_keeps_its_origin and
+//   ticket_is_never_deleted.
+// - A token has a proper issuer: only_a_token_has_an_issuer and agent_token_has_allowed_issuer.
 import server/db
 import server/db_rules
 import server/idempotency_sql
@@ -16,7 +29,8 @@ pub const time_limit = max_write_pause * 5
 pub type Migrations {}
 
 // At startup the server runs any of these that it hasn't run before. To change a table, add a step
-// at the end, and never edit one that has run.
+// at the end, and never edit one that has run. A step that adds or drops a rule also changes the
+// list above.
 pub Migrations is db.Schema {
   steps = [
     // Another app has another id, so neither starts on the other's database.
@@ -78,6 +92,7 @@ pub Migrations is db.Schema {
         create index claim_by_status on claim (status, id)
         """,
     ),
+    // No longer in force. verified_domain_is_not_listed replaced it.
     db_rules.on_insert(
       "verified_domain_is_not_public",
       "domain",
@@ -86,6 +101,8 @@ pub Migrations is db.Schema {
           where '.' || new.name like '%.' || name or name like '%.' || new.name)
         """,
     ),
+    // No longer in force. added_public_domain_is_not_verified replaced it, and was replaced in
+    // turn.
     db_rules.on_insert(
       "public_domain_is_not_verified",
       "public_domain",
@@ -219,7 +236,7 @@ pub Migrations is db.Schema {
           check (name ~ '^[a-z0-9-]+([.][a-z0-9-]+)+$')
         """,
     ).ignorable(),
-    // A company may have verified a domain before it was built in, and has it until it's released.
+    // No longer in force. listed_domain_is_not_verified replaced it.
     db_rules.on_insert(
       "added_public_domain_is_not_verified",
       "public_domain",
@@ -246,7 +263,8 @@ pub Migrations is db.Schema {
         where (name ~ '^(ac|co|com|edu|gov|net|org)[.][a-z][a-z]$' or name = 'onmicrosoft.com')
         """,
     ),
-    // This matches the same names as public_domains.is_within_provider.
+    // This matches the same names as public_domains.is_within_provider, so it repeats that file's
+    // providers and suffixes.
     db_rules.on_insert(
       "verified_domain_is_not_a_provider",
       "domain",
@@ -293,10 +311,11 @@ pub Migrations is db.Schema {
         on domain ((reverse('.' || name) collate "C"))
         """,
     ),
-    // These say what the two that they replace did, without reading all of the other table. For the
-    // new name and each one above it, they look at the next in the index. That mustn't be the same
-    // name, or one below the new name. Asking in this way keeps Postgres to the index, even with a
-    // plan that it made when the table was small.
+    // The next two replace verified_domain_is_not_public and added_public_domain_is_not_verified,
+    // and refuse the same names without reading all of the other table. For the new name and each
+    // one above it, they look at the next in the index. That mustn't be the same name, or one below
+    // the new name. Asking in this way keeps Postgres to the index, even with a plan that it made
+    // when the table was small.
     db_rules.on_insert(
       "verified_domain_is_not_listed",
       "domain",
@@ -310,6 +329,7 @@ pub Migrations is db.Schema {
           ) like case when walk.i = 1 then '%' else '' end || substr('.' || new.name, walk.i))
         """,
     ).ignorable(),
+    // A built-in name is let off, since a company may have verified it before it was built in.
     db_rules.on_insert(
       "listed_domain_is_not_verified",
       "public_domain",

@@ -61,6 +61,11 @@ fn has_barred(edit tx: Tx, domains: [Domain]) -> Bool {
 // Returns the listed domains at or above any of `domains`, and one that's below each, if it has
 // any. Each is found as the next in an index, so that Postgres never reads the whole list, even
 // with a plan that it made when that was short.
+//
+// That index has each name backward, with a dot: gmail.com is "moc.liamg.". Every name below it
+// begins in the same way, so those come straight after it. The next name is only kept if it's like
+// `prefix || ending`. For one of `domains` the prefix is '%', which allows a name below it too. For
+// a name above them it's empty, since what else is below that name doesn't matter.
 fn listed_near(edit tx: Tx, domains: [Domain]) -> List<Domain> {
   above = Set.of(domains.flat_map(domain => domain.enclosing()[1..])).keys()
   tx.all<Domain>("""
@@ -98,6 +103,10 @@ fn is_within_provider(domain: Domain) -> Bool {
 }
 
 // These have a domain in too many countries to list.
+//
+// The rule verified_domain_is_not_a_provider in database.stet repeats them, along with `sectors`
+// and the countries' `other_registries`. So a change to any of the three needs a new migration,
+// which drops that rule and adds one to match.
 const providers: Str = "aol gmx hotmail live outlook yahoo yandex"
 
 // Whether it's a provider's name and then only a country's ending, as gmx.fr and live.com.au are.
@@ -107,6 +116,7 @@ fn is_provider(name: Str) -> Bool {
   providers.words().has(label) and is_country(top) and (ending == top or is_registry(ending))
 }
 
+// A migration repeats these two lists too, as the comment on `providers` says.
 const sectors: Str = "ac co com edu gov net org"
 
 const other_registries: Str = """

@@ -152,8 +152,10 @@ pub fn companies_of(user: User) -> Rows<Companies> {
 pub type PublicDomains {}
 PublicDomains is tables.Shared { name = "public_domain" }
 
-pub fn public_domains() -> Rows<PublicDomains> { PublicDomains.rows().read_only() }
-pub fn public_domains_for(_: Agent) -> Writable<PublicDomains, Everyone> { PublicDomains.rows() }
+pub fn public_domains(_: Agent) -> Writable<PublicDomains, Everyone> { PublicDomains.rows() }
+
+// These are no company's, and anyone's claim is checked against them all.
+pub fn public_domains_of(_: User) -> Rows<PublicDomains> { PublicDomains.rows().read_only() }
 
 pub type Domains {}
 Domains is tables.Shared { name = "domain" }

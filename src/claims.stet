@@ -9,7 +9,7 @@ import server/verbs { Verbs }
 import ./access { Agent, ClaimId, CompanyId, Credential, User }
 import ./companies
 import ./domains
-import ./fields { OfCompany, Paging }
+import ./fields { Paging }
 import ./names { Domain }
 import ./people
 import ./public_domains
@@ -18,7 +18,7 @@ pub fn add_routes(edit router: http.Router<Credential>) {
   router.change("POST /companies/:company_id/claims", add_claim)
   router.query("GET /claims", list_claims)
   router.change("DELETE /claims/:id", withdraw)
-  router.with(people.whole_domain, group => group.change("POST /claims/:id/verify", verify))
+  router.with(people.rehoming_limits, group => group.change("POST /claims/:id/verify", verify))
   router.change("POST /claims/:id/reject", reject)
 }
 
@@ -43,7 +43,7 @@ data NewClaim is Json { domain: Domain }
 // nobody can find out who the vendor's customers are.
 fn add_claim(user: User, edit tx: Tx, company_id: CompanyId, new: NewClaim) -> Created<Claim> {
   _ = companies.find(user, edit tx, company_id)
-  public_domains.check_claimable(edit tx, [new.domain])
+  public_domains.check_claimable(user, edit tx, [new.domain])
 
   owned = tx.one<Domain>("""
     select name from {access.domains_of(user)} where name = {new.domain} and company_id = {company_id}
@@ -98,7 +98,7 @@ fn verify(agent: Agent, edit tx: Tx, id: ClaimId) -> Claim {
   pending = find_pending(agent.user, edit tx, id)
 
   // This comes first, so that an agent isn't told to move a domain that can't be moved.
-  public_domains.check_claimable(edit tx, [pending.domain])
+  public_domains.check_claimable(agent.user, edit tx, [pending.domain])
   if domains.holder(agent, edit tx, pending.domain) is some(holder)
       and holder != pending.company_id {
     fail error.conflict(

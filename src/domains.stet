@@ -46,9 +46,9 @@ pub fn verified_by(agent: Agent, edit tx: Tx, company_id: CompanyId) -> List<Dom
 // Makes `domains` the company's, and settles any claims that it has on them.
 pub fn assign(agent: Agent, edit tx: Tx, domains: [Domain], company_id: CompanyId) {
   // The database doesn't know the registries' suffixes, so only this check keeps them out.
-  claim before Db.write() { public_domains.check_claimable(_, domains) returned _ }
+  claim before Db.write() { public_domains.check_claimable(_, _, domains) returned _ }
 
-  public_domains.check_claimable(edit tx, domains)
+  public_domains.check_claimable(agent.user, edit tx, domains)
   tx.execute("""
     insert into {access.domains(agent)} (name, company_id, verified_at)
     select unnest({domains}::text[]), {company_id}, now()

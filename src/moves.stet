@@ -22,7 +22,7 @@ import ./scopes
 import ./tickets
 
 pub fn add_routes(edit router: http.Router<Credential>) {
-  router.with(people.whole_domain, group => {
+  router.with(people.rehoming_limits, group => {
     group.query("POST /moves/preview", show_preview)
     group.change("POST /moves", carry_out)
   })
@@ -132,7 +132,7 @@ fn preview(agent: Agent, edit tx: Tx, terms: Terms) -> Outcome {
   claim if succeeds
       and result.to_company_id is some(company)
       and company != result.from_company_id {
-    public_domains.check_claimable(_, result.domains) returned _
+    public_domains.check_claimable(_, _, result.domains) returned _
   }
 
   // A release only offers it through a name above that it could claim too.
@@ -142,7 +142,7 @@ fn preview(agent: Agent, edit tx: Tx, terms: Terms) -> Outcome {
       and company != result.from_company_id {
     last people.rehoming returned found
       and found.destination is :falls_to(above, _)
-      and public_domains.has_barred(_, [above]) returned false
+      and public_domains.has_barred(_, _, [above]) returned false
   }
 
   scope = scopes.scope_of(agent, edit tx, terms)
@@ -150,6 +150,7 @@ fn preview(agent: Agent, edit tx: Tx, terms: Terms) -> Outcome {
   old_company = scope.old_company
   new_company = rehoming.destination.new_company()
   public_domains.check_handover(
+    agent.user,
     edit tx,
     old_company,
     scope.handover.domains(),

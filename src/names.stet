@@ -57,7 +57,8 @@ pub fn Domain.enclosing(self) -> List<Text> {
   names
 }
 
-// Returns the most specific of the map's domains that this one is within.
+// Returns the most specific of the map's domains that this one is within. It also looks up a bare
+// last label, such as "com", which is never found.
 pub fn Domain.nearest_in<V>(self, known: Map<Domain, V>) -> Domain? {
   if known.has(self) { return self }
   for at, byte in @name.bytes {

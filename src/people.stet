@@ -12,7 +12,7 @@ import ./database
 import ./domains
 import ./fields { Name, OfCompany, Paging }
 import ./membership { Handover, Person, Rehoming }
-import ./names { Domain, Email }
+import ./names { Email }
 
 pub fn add_routes(edit router: http.Router<Credential>) {
   router.change("POST /people", add_person)
@@ -23,8 +23,12 @@ pub fn add_routes(edit router: http.Router<Credential>) {
   router.change("DELETE /people/:id/placement", end_placement)
 }
 
-// For a route that may load everyone at a domain, and change their company.
-pub const whole_domain = http.Options { time_limit: database.time_limit, cpu: 10s, memory: 1 << 30 }
+// The limits for a route that may load everyone at a domain, and change their company.
+pub const rehoming_limits = http.Options {
+  time_limit: database.time_limit,
+  cpu: 10s,
+  memory: 1 << 30,
+}
 
 pub fn directory(user: User) -> Rows<Person> {
   """

@@ -5,7 +5,7 @@ import sql { Row }
 import server/db { Page, Tx }
 import server/http
 import server/verbs { Verbs }
-import ./access { Agent, CompanyId, Credential }
+import ./access { Agent, CompanyId, Credential, User }
 import ./fields { Paging }
 import ./membership { Destination }
 import ./names { Domain, is_within }
@@ -18,10 +18,10 @@ pub fn add_routes(edit router: http.Router<Credential>) {
 
 // ## The rule
 
-pub fn check_claimable(edit tx: Tx, domains: [Domain]) {
-  claim if succeeds { has_barred(_, domains) returned false }
+pub fn check_claimable(user: User, edit tx: Tx, domains: [Domain]) {
+  claim if succeeds { has_barred(_, _, domains) returned false }
 
-  if has_barred(edit tx, domains) {
+  if has_barred(user, edit tx, domains) {
     fail refusal("The public has addresses at that domain, so no company can have it.")
   }
 }
@@ -30,6 +30,7 @@ pub fn check_claimable(edit tx: Tx, domains: [Domain]) {
 // through a name above, so it has to be able to claim that too. A company may still have a public
 // domain or a suffix from before those were refused.
 pub fn check_handover(
+  user: User,
   edit tx: Tx,
   old_company: CompanyId,
   domains: [Domain],
@@ -38,8 +39,8 @@ pub fn check_handover(
   new_company = destination.new_company() else return
   if new_company == old_company { return }
 
-  check_claimable(edit tx, domains)
-  if destination is :falls_to(above, _) and has_barred(edit tx, [above]) {
+  check_claimable(user, edit tx, domains)
+  if destination is :falls_to(above, _) and has_barred(user, edit tx, [above]) {
     fail refusal(
       "Another company has a name above it that no company can have. Release that one first."
     )
@@ -51,8 +52,8 @@ fn refusal(message: error.Sentence) -> error.Error {
 }
 
 // Whether any of `domains` is one that no company can have.
-fn has_barred(edit tx: Tx, domains: [Domain]) -> Bool {
-  listed = listed_near(edit tx, domains)
+fn has_barred(user: User, edit tx: Tx, domains: [Domain]) -> Bool {
+  listed = listed_near(user, edit tx, domains)
   domains.any(domain => {
     is_registry(domain.name) or is_within_provider(domain) or is_public(domain, listed)
   })
@@ -66,13 +67,13 @@ fn has_barred(edit tx: Tx, domains: [Domain]) -> Bool {
 // begins in the same way, so those come straight after it. The next name is only kept if it's like
 // `prefix || ending`. For one of `domains` the prefix is '%', which allows a name below it too. For
 // a name above them it's empty, since what else is below that name doesn't matter.
-fn listed_near(edit tx: Tx, domains: [Domain]) -> List<Domain> {
+fn listed_near(user: User, edit tx: Tx, domains: [Domain]) -> List<Domain> {
   above = Set.of(domains.flat_map(domain => domain.enclosing()[1..])).keys()
   tx.all<Domain>("""
     select distinct nearest.name
     from (select '%' as prefix, '.' || unnest({domains}::text[]) as ending
       union all select '', '.' || unnest({above}::text[])) sought,
-      lateral (select name from {access.public_domains()}
+      lateral (select name from {access.public_domains_of(user)}
         where reverse('.' || name) collate "C" >= reverse(sought.ending)
         order by reverse('.' || name) collate "C" limit 1) nearest
     where '.' || nearest.name like sought.prefix || sought.ending
@@ -138,8 +139,8 @@ fn is_country(label: Str) -> Bool {
 
 data PublicDomain is Json, Row { name: Domain, is_built_in: Bool }
 
-fn list_public_domains(_: Agent, edit tx: Tx, paging: Paging) -> Page<PublicDomain> {
-  tx.page<PublicDomain>(access.public_domains(), "name", paging.page())
+fn list_public_domains(agent: Agent, edit tx: Tx, paging: Paging) -> Page<PublicDomain> {
+  tx.page<PublicDomain>(access.public_domains(agent), "name", paging.page())
 }
 
 // The database refuses one that overlaps a verified domain.
@@ -149,11 +150,11 @@ fn add_public_domain(agent: Agent, edit tx: Tx, domain: Domain) {
   }
 
   tx.execute("""
-    insert into {access.public_domains_for(agent)} (name) values ({domain}) on conflict do nothing
+    insert into {access.public_domains(agent)} (name) values ({domain}) on conflict do nothing
     """)
 }
 
 // The database refuses to delete one that's built in.
 fn remove_public_domain(agent: Agent, edit tx: Tx, domain: Domain) {
-  tx.must_change("delete from {access.public_domains_for(agent)} where name = {domain}")
+  tx.must_change("delete from {access.public_domains(agent)} where name = {domain}")
 }

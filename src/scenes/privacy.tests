@@ -39,7 +39,7 @@ fn add_secrets(company: Int, contact: Int) -> Reply {
 }
 
 // Numbers are given out across the whole desk, so a gap in them shows how busy it has been. That's
-// an open question in NOTES.md, and the one difference that these tests leave out.
+// allowed by NOTES.md, and is the one difference that these tests leave out.
 fn even_out_numbers() {
   run_sql("select setval('ticket_id_seq', 20), setval('claim_id_seq', 20)")
 }

@@ -58,6 +58,7 @@ fn add_administrator(
   )
 }
 
+// parameters.stet has to list this route's query inputs, or they're refused.
 fn list_accounts(agent: Agent, edit tx: Tx, filter: OfCompany, paging: Paging) -> Page<Account> {
   var rows = access.accounts(agent)
   if filter.company_id is some(id) { rows = rows.where("company_id = {id}") }

@@ -16,12 +16,13 @@ import ./support { Contract }
 
 pub fn add_routes(edit router: http.Router<Credential>) { router.query("GET /callers", look_up) }
 
-data Lookup is http.Query { email: Email }
+pub data Lookup is http.Query { email: Email }
 
 data Caller { person: Person?, company: Company?, contract: Contract?, has_support: Bool }
 Caller is Json { writes_null = true }
 
 // A caller who isn't in the directory yet has no `person`, and their domain gives their company.
+// parameters.stet has to list this route's query inputs, or they're refused.
 fn look_up(agent: Agent, edit tx: Tx, lookup: Lookup) -> Caller {
   email = lookup.email
   person = tx.one<Person>("select * from {people.directory(agent.user)} where email = {email}")

@@ -71,8 +71,9 @@ fn add_claim(user: User, edit tx: Tx, company_id: CompanyId, new: NewClaim) -> C
   )
 }
 
-data Filter is http.Query { company_id: CompanyId? = none, status: Status? = none }
+pub data Filter is http.Query { company_id: CompanyId? = none, status: Status? = none }
 
+// parameters.stet has to list this route's query inputs, or they're refused.
 fn list_claims(user: User, edit tx: Tx, filter: Filter, paging: Paging) -> Page<Claim> {
   var rows = access.claims_of(user)
   if filter.company_id is some(id) { rows = rows.where("company_id = {id}") }

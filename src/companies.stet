@@ -28,6 +28,7 @@ fn add_company(agent: Agent, edit tx: Tx, new: NewCompany) -> Created<Company> {
   )
 }
 
+// parameters.stet has to list this route's query inputs, or they're refused.
 fn list_companies(user: User, edit tx: Tx, paging: Paging) -> Page<Company> {
   tx.page<Company>(access.companies_of(user), "id", paging.page())
 }

@@ -67,6 +67,7 @@ fn set_contract(agent: Agent, edit tx: Tx, company_id: CompanyId, contract: Cont
   }
 }
 
+// parameters.stet has to list this route's query inputs, or they're refused.
 fn list_contacts(user: User, edit tx: Tx, company_id: CompanyId, paging: Paging) -> Page<Person> {
   _ = companies.find(user, edit tx, company_id)
   contacts = people.directory(user).where("company_id = {company_id} and is_named_contact")

@@ -16,6 +16,7 @@ pub fn add_routes(edit router: http.Router<Credential>) {
 
 data VerifiedDomain is Json, Row { name: Domain, company_id: CompanyId, verified_at: Moment }
 
+// parameters.stet has to list this route's query inputs, or they're refused.
 fn list_domains(
   user: User,
   edit tx: Tx,

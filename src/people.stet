@@ -54,6 +54,7 @@ pub fn find_member(user: User, edit tx: Tx, company_id: CompanyId, id: PersonId)
   person
 }
 
+// parameters.stet has to list this route's query inputs, or they're refused.
 fn list_people(user: User, edit tx: Tx, filter: OfCompany, paging: Paging) -> Page<Person> {
   var rows = directory(user)
   if filter.company_id is some(id) { rows = rows.where("company_id = {id}") }

@@ -139,6 +139,7 @@ fn is_country(label: Str) -> Bool {
 
 data PublicDomain is Json, Row { name: Domain, is_built_in: Bool }
 
+// parameters.stet has to list this route's query inputs, or they're refused.
 fn list_public_domains(agent: Agent, edit tx: Tx, paging: Paging) -> Page<PublicDomain> {
   tx.page<PublicDomain>(access.public_domains(agent), "name", paging.page())
 }

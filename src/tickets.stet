@@ -57,12 +57,13 @@ fn raise(agent: Agent, edit tx: Tx, new: NewTicket) -> Created<Ticket> {
     """)))
 }
 
-data Filter is http.Query {
+pub data Filter is http.Query {
   company_id: CompanyId? = none,
   person_id: PersonId? = none,
   status: Status? = none,
 }
 
+// parameters.stet has to list this route's query inputs, or they're refused.
 fn list_tickets(user: User, edit tx: Tx, filter: Filter, paging: Paging) -> Page<Ticket> {
   var rows = access.tickets_of(user)
   if filter.company_id is some(id) { rows = rows.where("company_id = {id}") }

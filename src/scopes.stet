@@ -23,7 +23,12 @@ pub fn scope_of(agent: Agent, edit tx: Tx, terms: Terms) -> Scope {
     result.handover is :to_company(company, _) and company == deal.new_company
   }
 
-  claim if succeeds and terms.action is :release(domain) { result.handover == :release(domain) }
+  // A release is of a domain that the old company has verified by that very name.
+  claim if succeeds and terms.action is :release(domain) {
+    result.handover == :release(domain)
+      and last domains.verified_over returned verified
+      and verified.get(domain) == result.old_company
+  }
 
   (old_company, handover) = match terms.action {
     :release(domain) => {

@@ -1,4 +1,4 @@
-// The limits in NOTES.md, on each side of the edge.
+// The limits in README.md and NOTES.md, on each side of the edge.
 import json
 import keys { KeyChecks }
 import sql

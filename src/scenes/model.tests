@@ -1,5 +1,5 @@
-// Runs generated actions on the server and on a plain model, which is written from SPEC.md and
-// NOTES.md and calls none of the server's code.
+// Runs generated actions on the server and on a plain model, which is written from SPEC.md,
+// README.md and NOTES.md and calls none of the server's code.
 import json
 import keys { KeyChecks }
 import time { Date }

@@ -62,6 +62,7 @@ pub fn Domain.enclosing(self) -> List<Text> {
 pub fn Domain.nearest_in<V>(self, known: Map<Domain, V>) -> Domain? {
   if known.has(self) { return self }
   for at, byte in @name.bytes {
+    // None of the longer names was known, so the first that's found is the most specific.
     invariant every other, _ in known {
       if is_within(@name, other.name) { other.name.size < @name.size - at }
     }

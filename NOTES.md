@@ -1,5 +1,8 @@
 # Notes
-There is no open question about the spec. README.md explains the words that are used here.
+README.md explains the words that are used here.
+
+## Open question
+Should a large move wait longer for its turn? The last rule below only allows a 503 when saving takes over two minutes. But on a busy desk, a move of 500,000 people got one straight after another that had held up writes for 87 seconds. It had to wait four times that long, and a write only waits for half of its ten minutes. So any hold of over 75 seconds seems to be enough. A longer `database.time_limit` should mend it, but then any request could take longer.
 
 ## What must always hold
 1. I belong to the company with the most specific verified domain for my address, unless an agent has placed me by hand.
